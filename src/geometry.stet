@@ -4,3 +4,10 @@ import vectors
 pub type Vector = vectors.Vec3<F64>
 
 pub fn vector(x: F64, y: F64, z: F64) -> Vector { vectors.vec3(x, y, z) }
+
+// Coordinates in files are rounded, so a distance counts as none if it's no more than this fraction
+// of the size of the triangle or the piece that it's measured in.
+pub const negligible = 1e-4
+
+// Points out of the face of the triangle with these two sides, and is as long as its area.
+pub fn area_vector(first: Vector, second: Vector) -> Vector { first.cross(second) * 0.5 }

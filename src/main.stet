@@ -3,6 +3,7 @@ import cli
 import io
 import system
 import ./obj
+import ./pattern
 
 // Computes how pinned cloth hangs.
 data Options {
@@ -19,13 +20,14 @@ fn refuse(message: Str) -> u8 {
 
 fn main() -> u8 {
   options = cli.read<Options>("drape") catch e { return cli.report(e) }
-  mesh = obj.parse(io.read(options.mesh.path())) catch e {
+  flat = pattern.check(obj.parse(io.read(options.mesh.path()))) catch e {
     return match e {
       io.Error(error) => refuse("{error}")
       obj.BadLine(line) => refuse("line {line.number} of the mesh: {line.mistake.message}")
+      pattern.Flaw(flaw) => refuse(flaw.message())
     }
   }
 
-  Console.print("{mesh.points.size} points, {mesh.triangles.size} triangles")
+  Console.print("{flat.mesh.points.size} points, {flat.mesh.triangles.size} triangles")
   0
 }

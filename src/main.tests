@@ -24,3 +24,10 @@ test "refuses a mesh that it can't read" with scenarios {
       == refusal("line 2 of the mesh: a point needs three numbers, as in `v 0.1 0.2 0`")
   })
 }
+
+test "refuses an inverted triangle" with scenarios {
+  with_mesh(square.replace("f 2 4 3", "f 2 3 4"), () => {
+    expect run_command("in.obj")
+      == refusal("triangle 2 is inverted: it faces the opposite way to the rest of its piece")
+  })
+}

@@ -1,0 +1,124 @@
+// Decides whether a mesh is flat cloth that could be cut out.
+import arrays
+import ./geometry { Vector, negligible }
+import ./mesh { Mesh, Piece }
+
+pub type Flaw =
+  | no_triangles
+  | loose_point(point: Size)
+  | out_of_range(triangle: Size)
+  | collapsed(triangle: Size)
+  | not_flat(triangle: Size)
+  | inside_out(triangle: Size)
+  | overlap(first: Size, second: Size)
+
+pub fn Flaw.message(self) -> Text {
+  match self {
+    :no_triangles => "the mesh has no triangles"
+    :loose_point(point) => "point {point + 1} isn't part of any triangle"
+    :out_of_range(triangle) => "triangle {triangle + 1} is too large or too small to compute with"
+    :collapsed(triangle) => "triangle {triangle + 1} is inverted: it has collapsed"
+    :not_flat(triangle) => "the piece that has triangle {triangle + 1} isn't flat"
+    :inside_out(triangle) =>
+      "triangle {triangle + 1} is inverted: it faces the opposite way to the rest of its piece"
+    :overlap(first, second) => "triangles {first + 1} and {second + 1} overlap"
+  }
+}
+
+// A mesh that has passed `check`, which is the only way to make one.
+pub type Pattern { pub readonly mesh: Mesh, pub readonly pieces: List<Piece> }
+
+fn longest_side(mesh: Mesh, triangle: Size) -> F64 {
+  [a, b, c] = arrays.map(mesh.triangles[triangle], point => mesh.points[point])
+  max((b - a).length(), max((c - b).length(), (a - c).length()))
+}
+
+// A triangle has collapsed if its height is negligible beside its longest side.
+fn has_height(mesh: Mesh, triangle: Size) -> Bool {
+  base = longest_side(mesh, triangle)
+  2.0 * mesh.area_vector(triangle).length() > negligible * base * base
+}
+
+fn check_triangles(mesh: Mesh) {
+  claim if succeeds {
+    every triangle in 0..mesh.triangles.size { has_height(mesh, triangle) }
+  }
+
+  for triangle in 0..mesh.triangles.size {
+    // Measuring an area takes the fourth power of a length, which has to fit in a float.
+    base = longest_side(mesh, triangle)
+    if base > 1e70 or 0.0 < base < 1e-70 { fail Flaw.out_of_range(triangle) }
+    if not has_height(mesh, triangle) { fail Flaw.collapsed(triangle) }
+  }
+}
+
+fn check_every_point_is_used(mesh: Mesh) {
+  var is_used = List.filled(mesh.points.size, false)
+  for corners in mesh.triangles {
+    for point in corners { is_used[point] = true }
+  }
+
+  if is_used.find(false) is some(point) { fail Flaw.loose_point(point) }
+}
+
+// Returns the unit normal of a piece's plane, on the side that most of its triangles face.
+fn facing(mesh: Mesh, piece: Piece) -> Vector {
+  first = mesh.area_vector(piece.triangles[0])
+  var total = Vector.zero(), opposed = 0
+  for triangle in piece.triangles {
+    area = mesh.area_vector(triangle)
+    is_opposed = area.dot(first) < 0.0
+    total = if is_opposed { total - area } else { total + area }
+    opposed += Int(is_opposed)
+  }
+
+  normal = total / total.length()
+  if 2 * opposed > piece.triangles.size { normal * -1.0 } else { normal }
+}
+
+spec fn all_face(mesh: Mesh, piece: Piece, normal: Vector) -> Bool {
+  every triangle in piece.triangles { mesh.area_vector(triangle).dot(normal) > 0.0 }
+}
+
+fn check_piece(mesh: Mesh, piece: Piece) {
+  claim if succeeds { all_face(mesh, piece, facing(mesh, piece)) }
+
+  normal = facing(mesh, piece)
+  origin = mesh.points[piece.points[0]]
+  thickness = negligible * mesh.extent(piece.points)
+  if not piece.points.all(point => (mesh.points[point] - origin).dot(normal).abs() <= thickness) {
+    fail Flaw.not_flat(piece.triangles[0])
+  }
+
+  for triangle in piece.triangles {
+    if not mesh.area_vector(triangle).dot(normal) > 0.0 { fail Flaw.inside_out(triangle) }
+  }
+}
+
+// Triangles that face the same way and run the same way along an edge are on the same side of it.
+// Once there are none of those, no edge has more than two triangles.
+fn check_edges(mesh: Mesh) {
+  var owners = Map<(Size, Size), Size>()
+  for side in mesh.sides() {
+    owner = owners.get_or_insert((side.from, side.to), side.triangle)
+    if owner != side.triangle { fail Flaw.overlap(owner, side.triangle) }
+  }
+}
+
+pub fn check(take mesh: Mesh) -> Pattern {
+  claim if succeeds {
+    identical(result.mesh, old mesh)
+      and (every triangle in 0..result.mesh.triangles.size { has_height(result.mesh, triangle) })
+      and (every piece in result.pieces {
+        all_face(result.mesh, piece, facing(result.mesh, piece))
+      })
+  }
+
+  if mesh.triangles.is_empty() { fail Flaw.no_triangles }
+  check_triangles(mesh)
+  check_every_point_is_used(mesh)
+  pieces = mesh.pieces()
+  for piece in pieces { check_piece(mesh, piece) }
+  check_edges(mesh)
+  Pattern { mesh, pieces }
+}
