@@ -11,3 +11,7 @@ pub const negligible = 1e-4
 
 // Points out of the face of the triangle with these two sides, and is as long as its area.
 pub fn area_vector(first: Vector, second: Vector) -> Vector { first.cross(second) * 0.5 }
+
+// A shape is how far each point has moved from the flat pattern. Positions would round away the
+// tiny extensions of stiff cloth, more so the farther it is from the origin.
+pub type Shape = [Vector]

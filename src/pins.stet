@@ -98,6 +98,10 @@ fn find_weakness(mesh: Mesh, piece: Piece, is_pinned: [Bool]) -> Weakness? {
   :in_line
 }
 
+pub spec fn hold_every_piece(flat: Pattern, is_pinned: [Bool]) -> Bool {
+  every piece in flat.pieces { is_held(flat.mesh, piece, is_pinned) }
+}
+
 // Fails with every piece that could fall or spin.
 pub fn check(flat: Pattern, is_pinned: [Bool]) {
   require is_pinned.size == flat.mesh.points.size

@@ -1,6 +1,10 @@
-// Meshes for the tests.
+// Meshes and cloths for the tests.
+import random
+import ./cloth { Cloth, Fabric }
 import ./geometry { Vector, vector }
 import ./mesh { Mesh }
+import ./pattern
+import ./pins
 
 // A level sheet of squares that are each cut in two. Its points are numbered row by row, along x.
 pub fn grid(columns: Size, rows: Size, cell: F64 = 0.1) -> Mesh {
@@ -40,4 +44,31 @@ pub fn beside(first: Mesh, second: Mesh) -> Mesh {
   }
 
   both
+}
+
+pub const cotton = Fabric { density: 0.15, stretch: 2000.0, bending: 1e-5 }
+
+// Its three energies are of similar sizes, so that a mistake in one isn't hidden by the others.
+pub const jelly = Fabric { density: 5.0, stretch: 20.0, bending: 0.01 }
+
+pub fn pinned(mesh: Mesh, list: Str, fabric: Fabric = cotton) -> Cloth {
+  Cloth(pattern.check(mesh), pins.parse(list, mesh.points.size), fabric)
+}
+
+// Random vectors, whose coordinates are within `reach` of zero.
+pub fn noise(count: Size, seed: Int, reach: F64) -> List<Vector> {
+  var rng = random.new(seed)
+  List.filled_by(count, _ => {
+    vector(rng.float() - 0.5, rng.float() - 0.5, rng.float() - 0.5) * (2.0 * reach)
+  })
+}
+
+// A grid whose triangles all differ.
+pub fn uneven_grid(columns: Size, rows: Size, seed: Int) -> Mesh {
+  var mesh = grid(columns, rows)
+  for point, nudge in noise(mesh.points.size, seed, 0.02) {
+    mesh.points[point] += vector(nudge.x, nudge.y, 0.0)
+  }
+
+  mesh
 }

@@ -1,0 +1,97 @@
+// A pinned pattern of some fabric, with its energy and forces in any shape.
+import math
+import ./folding { Hinge }
+import ./geometry { Shape, Vector, vector }
+import ./mesh { Mesh, Side }
+import ./pattern { Pattern }
+import ./pins
+import ./stretching { Spring }
+
+const gravity = 9.80665
+
+pub data Fabric {
+  density: F64,  // kg/m^2
+  stretch: F64,  // N/m: the tension for each meter of width, divided by the strain
+  bending: F64,  // N m: the moment for each meter of width, divided by the curvature
+}
+
+pub type Cloth {
+  pub readonly mesh: Mesh,
+  pub readonly is_pinned: List<Bool>,
+  pub readonly weights: List<F64>,  // in newtons, for each point
+  pub readonly springs: List<Spring>,
+  pub readonly hinges: List<Hinge>,
+}
+
+// In joules, and zero for the flat pattern. The total is summed exactly and rounded once, so that
+// rounding doesn't make a small fall look like a rise.
+pub data Energy { total: F64, gravity: F64, stretch: F64, bending: F64 }
+
+// Each point carries a third of each triangle that it's a corner of.
+fn point_weights(mesh: Mesh, fabric: Fabric) -> List<F64> {
+  var weights = List.filled(mesh.points.size, 0.0)
+  for triangle, corners in mesh.triangles {
+    weight = mesh.area_vector(triangle).length() * fabric.density * gravity
+    for point in corners { weights[point] += weight / 3.0 }
+  }
+
+  weights
+}
+
+// Returns the area beside an edge over the square of its length. Scaling the stiffnesses by this
+// makes a fabric's figures mean the same on a fine mesh as on a coarse one.
+fn breadth(mesh: Mesh, sides: [Side]) -> F64 {
+  edge = mesh.points[sides[0].to] - mesh.points[sides[0].from]
+  math.sum_of(sides, side => mesh.area_vector(side.triangle).length()) / edge.length_squared()
+}
+
+// Fails if the pins don't hold every piece.
+pub fn Cloth.new(flat: Pattern, take is_pinned: List<Bool>, fabric: Fabric) -> Cloth {
+  claim if succeeds { pins.hold_every_piece(flat, result.is_pinned) }
+
+  pins.check(flat, is_pinned)
+  mesh = flat.mesh
+  var springs = List<Spring>(), hinges = List<Hinge>()
+  for sides in mesh.edges() {
+    (from, to) = (sides[0].from, sides[0].to)
+    origin = mesh.points[from]
+    edge = mesh.points[to] - origin
+    springs.push(Spring { from, to, flat: edge, stiffness: fabric.stretch * breadth(mesh, sides) })
+    if sides is [left, right] {
+      hinges.push(Hinge {
+        points: [from, to, left.apex, right.apex],
+        flat: [edge, mesh.points[left.apex] - origin, mesh.points[right.apex] - origin],
+        stiffness: fabric.bending / breadth(mesh, sides),
+      })
+    }
+  }
+
+  Cloth { mesh, is_pinned, weights: point_weights(mesh, fabric), springs, hinges }
+}
+
+pub fn Cloth.flat_shape(self) -> List<Vector> { List.filled(@mesh.points.size, Vector.zero()) }
+
+pub fn Cloth.energy(self, shape: Shape) -> Energy {
+  var height = math.ExactSum.new(), stretch = math.ExactSum.new(), bending = math.ExactSum.new()
+  for point, weight in @weights { height.add_product(weight, shape[point].z) }
+  for spring in @springs { stretch.add(spring.energy(shape)) }
+  for hinge in @hinges { bending.add(hinge.energy(shape)) }
+
+  var total = copy height
+  total.merge(stretch)
+  total.merge(bending)
+  Energy {
+    total: total.value(),
+    gravity: height.value(),
+    stretch: stretch.value(),
+    bending: bending.value(),
+  }
+}
+
+// Returns the net force of gravity and the cloth on each point. At a pin, that's the pull on it.
+pub fn Cloth.forces(self, shape: Shape) -> List<Vector> {
+  var forces = @weights.map(weight => vector(0.0, 0.0, -weight))
+  for spring in @springs { spring.add_forces(shape, edit forces) }
+  for hinge in @hinges { hinge.add_forces(shape, edit forces) }
+  forces
+}

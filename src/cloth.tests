@@ -1,0 +1,53 @@
+import ./swatches { cotton, grid, jelly, noise, pinned, uneven_grid }
+
+// Returns the shape that puts each point of the pattern where `place` says.
+fn shape_by(cloth: Cloth, place: fn(Vector) -> Vector) -> List<Vector> {
+  cloth.mesh.points.map(point => place(point) - point)
+}
+
+test "lowering and turning the cloth changes only its height energy" {
+  cloth = pinned(grid(2, 2), "1-4")
+  energy = cloth.energy(shape_by(cloth, p => vector(p.y, 0.0, -p.x)))
+
+  // It has 0.04 m^2 of cloth, whose middle has dropped 0.1 m.
+  expect energy.gravity.is_near(-0.04 * 0.15 * 9.80665 * 0.1, 1e-15)
+  expect energy.stretch < 1e-25 and energy.bending < 1e-25
+}
+
+test "a sheet that's stretched evenly has the energy of its stretch stiffness" {
+  cells = each(1, 4)
+  cloth = pinned(grid(cells, cells, 1.0 / F64(cells)), "1-3,{cells + 2}")
+
+  // The shear leaves the diagonals as long as they were, as it would in a real pull.
+  strain = 1e-6
+  energy = cloth.energy(shape_by(cloth, p => vector(p.x + strain * (p.x + p.y), p.y, 0.0)))
+  expect (energy.stretch / (0.5 * cotton.stretch * strain * strain)).is_near(1.0, 1e-4)
+}
+
+test "a strip that's rolled up has the energy of its bending stiffness" {
+  cloth = pinned(grid(200, 2, 0.001), "1-202")
+  radius = 0.05
+  energy = cloth.energy(shape_by(cloth, p => {
+    vector(radius * (p.x / radius).sin(), p.y, radius * (p.x / radius).cos())
+  }))
+
+  area = 0.2 * 0.002
+  expect (energy.bending / (0.5 * cotton.bending / (radius * radius) * area)).is_near(1.0, 0.01)
+}
+
+test "the forces are the slope of the energy" (seed: u16) {
+  cloth = pinned(uneven_grid(2, 2, seed), "1,3,7", jelly)
+  shape = noise(9, Int(seed) + 1, 0.02)
+  forces = cloth.forces(shape)
+  for point, nudge in noise(9, Int(seed) + 2, 1e-7) {
+    var ahead = copy shape, behind = copy shape
+    ahead[point] += nudge
+    behind[point] -= nudge
+    work = (cloth.energy(behind).total - cloth.energy(ahead).total) / 2.0
+    expect work.is_near(forces[point].dot(nudge), 1e-13 * (1.0 + forces[point].length()))
+  }
+}
+
+test "there's no cloth without enough pins" {
+  expect pinned(grid(2, 2), "1-3") fails pins.TooFewPins { .. }
+}
