@@ -62,6 +62,7 @@ pub fn Cloth.new(flat: Pattern, take is_pinned: List<Bool>, fabric: Fabric) -> C
         points: [from, to, left.apex, right.apex],
         flat: [edge, mesh.points[left.apex] - origin, mesh.points[right.apex] - origin],
         stiffness: fabric.bending / breadth(mesh, sides),
+        triangle: right.triangle,
       })
     }
   }
@@ -69,7 +70,7 @@ pub fn Cloth.new(flat: Pattern, take is_pinned: List<Bool>, fabric: Fabric) -> C
   Cloth { mesh, is_pinned, weights: point_weights(mesh, fabric), springs, hinges }
 }
 
-pub fn Cloth.flat_shape(self) -> List<Vector> { List.filled(@mesh.points.size, Vector.zero()) }
+pub fn Cloth.flat_shape(self) -> List<Vector> { List.filled(@is_pinned.size, Vector.zero()) }
 
 pub fn Cloth.energy(self, shape: Shape) -> Energy {
   var height = math.ExactSum.new(), stretch = math.ExactSum.new(), bending = math.ExactSum.new()

@@ -4,9 +4,12 @@
 // as the triangles close up, which keeps one from being pressed through the other.
 import ./geometry { Shape, Vector }
 
-// `points` are the edge's two ends and then each triangle's apex, and `flat` leads from the first
-// of them to the other three in the flat pattern. The stiffness is in N m.
-pub data Hinge { points: [Size; 4], flat: [Vector; 3], stiffness: F64 }
+pub data Hinge {
+  points: [Size; 4],  // the edge's two ends, and then each triangle's apex
+  flat: [Vector; 3],  // from the first of those to the others, in the flat pattern
+  stiffness: F64,     // N m
+  triangle: Size,     // one of the two, to name in messages
+}
 
 // One of a hinge's triangles.
 data Wing {

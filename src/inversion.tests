@@ -1,0 +1,55 @@
+import ./geometry { vector }
+import ./swatches { grid, noise, pinned, tilted }
+
+// One square, whose second triangle is folded about the diagonal by this angle.
+fn folded(degrees: F64) -> List<Vector> {
+  (cos, sin) = (degrees.to_radians().cos(), degrees.to_radians().sin())
+  var shape = List.filled(4, Vector.zero())
+  shape[3] = vector(cos - 1.0, cos - 1.0, 2.0.sqrt() * sin) * 0.05
+  shape
+}
+
+test "finds a triangle that collapses or turns inside out" {
+  cloth = pinned(grid(1, 1), "1-3")
+  var after = cloth.flat_shape()
+  after[3] = vector(-0.049, -0.049, 0.0)
+  expect find(cloth, cloth.flat_shape(), after) is none
+
+  after[3] = vector(-1.0, -1.0, 0.0) * each(0.04999, 0.05, 0.08, F64.nan())
+  expect find(cloth, cloth.flat_shape(), after) == 1
+}
+
+test "finds a triangle that collapses on the way, though it ends up whole" {
+  cloth = pinned(grid(1, 1), "1-3")
+  half_turned = cloth.mesh.points.map(point => point * -2.0)
+  expect find(cloth, cloth.flat_shape(), half_turned) == 0
+}
+
+test "cloth may roll right over gradually, but not at once" {
+  cloth = pinned(grid(2, 2), "1-4")
+  shapes = List.filled_by(13, step => {
+    turned = tilted(cloth.mesh, 30.0 * F64(step))
+    List.filled_by(9, point => turned.points[point] - cloth.mesh.points[point])
+  })
+
+  for step in 0..12 { expect find(cloth, shapes[step], shapes[step + 1]) is none }
+  expect find(cloth, shapes[0], shapes[each(4, 6)]) == 0
+}
+
+test "a triangle may fold back against its neighbor, but not through it" {
+  cloth = pinned(grid(1, 1), "1-3")
+  expect find(cloth, folded(120.0), folded(175.0)) is none
+  expect find(cloth, folded(30.0), folded(-30.0)) is none
+  expect find(cloth, folded(175.0), folded(185.0)) is not none
+  expect find(cloth, folded(-140.0), folded(-220.0)) is not none
+}
+
+test "no moment of an allowed step has an inverted triangle" (seed: u16) {
+  cloth = pinned(grid(1, 1), "1-3")
+  after = noise(4, seed, 0.15)
+  if find(cloth, cloth.flat_shape(), after) is not none { return }
+  for moment in 0..=50 {
+    at = List.filled_by(4, point => cloth.mesh.points[point] + after[point] * (F64(moment) / 50.0))
+    for [a, b, c] in cloth.mesh.triangles { expect (at[b] - at[a]).cross(at[c] - at[a]).z > 0.0 }
+  }
+}
