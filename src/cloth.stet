@@ -5,6 +5,7 @@ import ./geometry { Shape, Vector, vector }
 import ./mesh { Mesh, Side }
 import ./pattern { Pattern }
 import ./pins
+import ./sparse { Matrix }
 import ./stretching { Spring }
 
 const gravity = 9.80665
@@ -95,4 +96,12 @@ pub fn Cloth.forces(self, shape: Shape) -> List<Vector> {
   for spring in @springs { spring.add_forces(shape, edit forces) }
   for hinge in @hinges { hinge.add_forces(shape, edit forces) }
   forces
+}
+
+// Returns the second derivative of the energy, which says how the forces change as points move.
+pub fn Cloth.stiffness(self, shape: Shape) -> Matrix {
+  var matrix = Matrix(shape.size)
+  for spring in @springs { spring.add_stiffness(shape, edit matrix) }
+  for hinge in @hinges { hinge.add_stiffness(shape, edit matrix) }
+  matrix
 }

@@ -48,6 +48,17 @@ test "the forces are the slope of the energy" (seed: u16) {
   }
 }
 
+test "the stiffness is the slope of the forces" (seed: u16) {
+  cloth = pinned(uneven_grid(2, 2, seed), "1,3,7", jelly)
+  (shape, nudge) = (noise(9, Int(seed) + 1, 0.02), noise(9, Int(seed) + 2, 1e-7))
+  ahead = cloth.forces(List.filled_by(9, point => shape[point] + nudge[point]))
+  behind = cloth.forces(List.filled_by(9, point => shape[point] - nudge[point]))
+  for point, change in cloth.stiffness(shape).times(nudge) {
+    error = (behind[point] - ahead[point]) / 2.0 - change
+    expect error.length() < 1e-13 + 1e-6 * change.length()
+  }
+}
+
 test "there's no cloth without enough pins" {
   expect pinned(grid(2, 2), "1-3") fails pins.TooFewPins { .. }
 }

@@ -2,7 +2,8 @@
 //
 // The fold is 2 tan(angle / 2). That's close to the angle while it's small, but grows without limit
 // as the triangles close up, which keeps one from being pressed through the other.
-import ./geometry { Shape, Vector }
+import ./geometry { Block, Shape, Vector, outer }
+import ./sparse { Matrix }
 
 pub data Hinge {
   points: [Size; 4],  // the edge's two ends, and then each triangle's apex
@@ -45,16 +46,37 @@ fn Pose.fold(self) -> F64 {
   -4.0 * @left.normal.dot(@right.outward) / (@left.outward - @right.outward).length_squared()
 }
 
-// Returns the derivative of the angle by the position of each of the hinge's points.
-fn Pose.angle_gradient(self) -> [Vector; 4] {
-  left = @left.normal / -@left.height
-  right = @right.normal / @right.height
-  [
-    left * (@left.foot - 1.0) + right * (@right.foot - 1.0),
-    left * -@left.foot - right * @right.foot,
-    left,
-    right,
-  ]
+// The hinge's angle is the right wing's turn about the edge, less the left wing's. This returns how
+// much of each point's motion turns each wing: all of its apex's, less a share of each end's.
+fn Pose.levers(self, k: Size) -> (F64, F64) {
+  left = [@left.foot - 1.0, -@left.foot, 1.0, 0.0]
+  right = [@right.foot - 1.0, -@right.foot, 0.0, 1.0]
+  (left[k] / @left.height, right[k] / @right.height)
+}
+
+// Returns the derivative of the angle by the position of the hinge's point k.
+fn Pose.angle_gradient(self, k: Size) -> Vector {
+  (left, right) = @levers(k)
+  @right.normal * right - @left.normal * left
+}
+
+// Returns the second derivative of a wing's turn, by the positions of two points. Each comes with
+// its lever on the wing, and with how much its motion swings the edge.
+fn Wing.turn_hessian(self, axis: Vector, levers: (F64, F64), swings: (F64, F64)) -> Block {
+  twist = outer(@outward, @normal) + outer(@normal, @outward)
+  twist * -(levers.0 * levers.1 + 0.5 * swings.0 * swings.1)
+    - outer(axis, @normal) * (levers.0 * swings.1)
+    - outer(@normal, axis) * (swings.0 * levers.1)
+}
+
+// Returns the second derivative of the angle by the positions of the hinge's points j and k.
+fn Pose.angle_hessian(self, j: Size, k: Size) -> Block {
+  reciprocal = 1.0 / @edge.length()
+  axis = @edge * reciprocal
+  swings = [-reciprocal, reciprocal, 0.0, 0.0]
+  ((left_j, right_j), (left_k, right_k)) = (@levers(j), @levers(k))
+  @right.turn_hessian(axis, (right_j, right_k), (swings[j], swings[k]))
+    - @left.turn_hessian(axis, (left_j, left_k), (swings[j], swings[k]))
 }
 
 pub fn Hinge.fold(self, shape: Shape) -> F64 { @pose(shape).fold() }
@@ -70,5 +92,18 @@ fn Hinge.moment(self, fold: F64) -> F64 { @stiffness * fold * (1.0 + 0.25 * fold
 pub fn Hinge.add_forces(self, shape: Shape, edit forces: [Vector]) {
   pose = @pose(shape)
   moment = @moment(pose.fold())
-  for k, gradient in pose.angle_gradient() { forces[@points[k]] -= gradient * moment }
+  for k, point in @points { forces[point] -= pose.angle_gradient(k) * moment }
+}
+
+pub fn Hinge.add_stiffness(self, shape: Shape, edit matrix: Matrix) {
+  pose = @pose(shape)
+  fold = pose.fold()
+  moment_slope = @stiffness * (1.0 + 0.25 * fold * fold) * (1.0 + 0.75 * fold * fold)
+  for j in 0..4 {
+    for k in 0..=j {
+      block = outer(pose.angle_gradient(j), pose.angle_gradient(k)) * moment_slope
+        + pose.angle_hessian(j, k) * @moment(fold)
+      matrix.add(@points[j], @points[k], block)
+    }
+  }
 }

@@ -1,5 +1,6 @@
 // Vectors in space. Lengths are in meters, and z points up.
 import vectors
+import extra/space
 
 pub type Vector = vectors.Vec3<F64>
 
@@ -15,3 +16,11 @@ pub fn area_vector(first: Vector, second: Vector) -> Vector { first.cross(second
 // A shape is how far each point has moved from the flat pattern. Positions would round away the
 // tiny extensions of stiff cloth, more so the farther it is from the origin.
 pub type Shape = [Vector]
+
+// A 3 by 3 matrix, whose fields x, y and z are its columns.
+pub type Block = space.Mat3<F64>
+
+pub fn diagonal(value: F64) -> Block { Block.identity() * value }
+
+// The matrix that takes v to `a * b.dot(v)`.
+pub fn outer(a: Vector, b: Vector) -> Block { Block { x: a * b.x, y: a * b.y, z: a * b.z } }

@@ -1,5 +1,6 @@
 // Each edge is a spring, whose energy is stiffness * extension^2 / 2.
-import ./geometry { Shape, Vector }
+import ./geometry { Shape, Vector, diagonal, outer }
+import ./sparse { Matrix }
 
 // `flat` leads from one end to the other in the flat pattern. The stiffness is in N/m.
 pub data Spring { from: Size, to: Size, flat: Vector, stiffness: F64 }
@@ -24,4 +25,15 @@ pub fn Spring.add_forces(self, shape: Shape, edit forces: [Vector]) {
   pull = span * (@stiffness * @extension(shape) / span.length())
   forces[@from] += pull
   forces[@to] -= pull
+}
+
+// A spring resists being lengthened, and like a string, its tension also resists being turned.
+pub fn Spring.add_stiffness(self, shape: Shape, edit matrix: Matrix) {
+  span = @span(shape)
+  direction = span / span.length()
+  sideways = @stiffness * @extension(shape) / span.length()
+  block = outer(direction, direction) * (@stiffness - sideways) + diagonal(sideways)
+  matrix.add(@from, @from, block)
+  matrix.add(@to, @to, block)
+  matrix.add(@from, @to, block * -1.0)
 }
