@@ -77,6 +77,8 @@ fn gather(matrix: Matrix, fronts: [Front], front: Front, remainders: [Rows]) -> 
 
 // Returns none if the matrix isn't positive definite.
 pub fn factor(matrix: Matrix, fronts: [Front]) -> Factor? {
+  from fronts
+
   var columns = List<Rows>(), remainders = List<Rows>()
   for front in fronts {
     var rows = gather(matrix, fronts, front, remainders)

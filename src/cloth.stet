@@ -105,3 +105,26 @@ pub fn Cloth.stiffness(self, shape: Shape) -> Matrix {
   for hinge in @hinges { hinge.add_stiffness(shape, edit matrix) }
   matrix
 }
+
+pub fn Cloth.free_points(self) -> List<Size> {
+  List.filled_by(@is_pinned.size, point => Size(point)).filter(point => not @is_pinned[point])
+}
+
+// Returns the net force on a point as a fraction of its own weight.
+pub fn Cloth.imbalance(self, forces: [Vector], point: Size) -> F64 {
+  (forces[point] / @weights[point]).length()
+}
+
+pub fn Cloth.is_balanced(self, forces: [Vector], tolerance: F64) -> Bool {
+  require forces.size == @is_pinned.size, @weights.size == @is_pinned.size
+
+  claim result == every point in 0..@is_pinned.size {
+    @is_pinned[point] or (forces[point] / @weights[point]).length() <= tolerance
+  }
+
+  for point, is_pinned in @is_pinned {
+    if not (is_pinned or @imbalance(forces, point) <= tolerance) { return false }
+  }
+
+  true
+}

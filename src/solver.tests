@@ -1,0 +1,98 @@
+import ./cloth { Fabric }
+import ./geometry { vector }
+import ./mesh { Mesh }
+import ./swatches { beside, cotton, grid, moved, pinned, tilted, uneven_grid }
+
+const usual = Limits { tolerance: 1e-4, max_steps: 2000 }
+
+fn settle(take cloth: Cloth) -> Drape {
+  drape = solve(cloth, usual)
+  expect drape.ending == :settled
+  drape
+}
+
+// A strip that's two squares wide. Its diagonals mirror each other, so it has no reason to twist.
+fn strip(squares: Size, cell: F64) -> Mesh {
+  var mesh = grid(squares, 2, cell)
+  for square in 0..squares {
+    (low, high) = (square, square + squares + 1)
+    mesh.triangles[2 * square] = [low, low + 1, high + 1]
+    mesh.triangles[2 * square + 1] = [low, high + 1, high]
+  }
+
+  mesh
+}
+
+// Pins a strip's first squares, and returns how far its tip then moves.
+fn tip_motion(mesh: Mesh, fabric: Fabric) -> Vector {
+  row = mesh.points.size / 3
+  clamp = "1,2,{row + 1},{row + 2},{2 * row + 1},{2 * row + 2}"
+  settle(pinned(mesh, clamp, fabric)).descent.shape[2 * row - 1]
+}
+
+test "a stiff strip sags as far as a beam does" {
+  card = Fabric { ..cotton, bending: 0.01 }
+  beam = card.density * 9.80665 * 0.1.powi(4) / (8.0 * card.bending)
+  expect (-tip_motion(strip(101, 0.001), card).z / beam).is_near(1.0, 0.03)
+
+  // Diagonals that all lean one way let it twist, which saves a fifth of the energy of bending.
+  expect (-tip_motion(grid(101, 2, 0.001), card).z / beam).is_near(1.25, 0.03)
+}
+
+// In Peirce's cantilever test, a strip that overhangs by twice its bending length droops by 43°.
+test "a limp strip droops as it does in the standard test of bending" {
+  bending_length = (cotton.bending / (cotton.density * 9.80665)).cbrt()
+  tip = tip_motion(strip(61, bending_length / 30.0), cotton)
+  expect (-tip.z).atan2(2.0 * bending_length + tip.x).to_degrees().is_near(43.0, 1.0)
+}
+
+test "a hanging strip lengthens as a rod does" {
+  hanging = moved(grid(51, 2, 0.01), p => vector(0.0, p.y, -p.x))
+  rod = cotton.density * 9.80665 * 0.5 * 0.5 / (2.0 * cotton.stretch)
+  expect (-tip_motion(hanging, cotton).z / rod).is_near(1.0, 0.03)
+}
+
+test "a strip that leans curls right over" {
+  mesh = tilted(grid(1, 20, 0.01), 80.0)
+  drape = settle(pinned(mesh, "1-4"))
+  hung = Mesh {
+    ..mesh,
+    points: List.filled_by(42, at => mesh.points[at] + drape.descent.shape[at]),
+  }
+
+  expect hung.points[41].z < -0.1
+  expect hung.area_vector(39).dot(mesh.area_vector(39)) < 0.0
+}
+
+test "any pinned swatch settles, and its pins carry its weight" (seed: u16, extra_pin: u8) {
+  mesh = tilted(uneven_grid(3, 3, seed), F64(seed % 360))
+  drape = settle(pinned(mesh, "1,2,5,{extra_pin % 16 + 1}"))
+  cloth = drape.descent.cloth
+  var pull = Vector.zero()
+  for point, force in cloth.forces(drape.descent.shape) {
+    if cloth.is_pinned[point] { pull += force }
+  }
+
+  weight = cloth.weights.sum()
+  expect (pull + vector(0.0, 0.0, weight)).length() <= 1e-4 * weight
+}
+
+test "a scrap beside a large piece settles too" {
+  drape = settle(pinned(beside(grid(1, 1, 1.0), grid(1, 1, 0.001)), "1-7"))
+  expect drape.descent.shape[7].z < 0.0
+}
+
+test "cloth that's pinned everywhere is settled as it is" {
+  expect settle(pinned(grid(1, 1), "1-4")).descent.steps() == 0
+}
+
+test "a run that's cut short isn't settled" {
+  max_steps = each(0, 3)
+  drape = solve(pinned(grid(2, 2), "1,2,4"), Limits { ..usual, max_steps })
+  expect drape.ending == :out_of_steps and drape.descent.steps() == max_steps
+}
+
+test "a run stalls if rounding keeps it from its tolerance" {
+  drape = solve(pinned(grid(2, 2), "1,2,4"), Limits { ..usual, tolerance: 1e-30 })
+  expect drape.ending == :stalled(none)
+}
