@@ -28,6 +28,9 @@ pub type Cloth {
 // rounding doesn't make a small fall look like a rise.
 pub data Energy { total: F64, gravity: F64, stretch: F64, bending: F64 }
 
+// The fabric's figures would overflow a float on this mesh, or leave a point with no weight.
+pub data OutOfRange {}
+
 // Each point carries a third of each triangle that it's a corner of.
 fn point_weights(mesh: Mesh, fabric: Fabric) -> List<F64> {
   var weights = List.filled(mesh.points.size, 0.0)
@@ -68,7 +71,10 @@ pub fn Cloth.new(flat: Pattern, take is_pinned: List<Bool>, fabric: Fabric) -> C
     }
   }
 
-  Cloth { mesh, is_pinned, weights: point_weights(mesh, fabric), springs, hinges }
+  cloth = Cloth { mesh, is_pinned, weights: point_weights(mesh, fabric), springs, hinges }
+  has_weight = cloth.weights.all(weight => weight >= F64.smallest_normal())
+  if not (has_weight and cloth.energy(cloth.flat_shape()).total.is_finite()) { fail OutOfRange {} }
+  cloth
 }
 
 pub fn Cloth.flat_shape(self) -> List<Vector> { List.filled(@is_pinned.size, Vector.zero()) }

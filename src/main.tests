@@ -1,45 +1,116 @@
 // These tests run the real main on a simulated machine.
-import server/scenarios { CommandResult, run_command }
+import server/scenarios { CommandResult, read_file, run_command, write_file }
 
 const square = "v 0 0 0\nv 0.1 0 0\nv 0 0.1 0\nv 0.1 0.1 0\nf 1 2 3\nf 2 4 3\n"
+const cotton = "--weight 150 --stretch 2000 --bending 10"
+const usual = "in.obj --pins 1-3 {cotton} --out o"
 
 fn with_mesh(mesh: Str, scene: fn()) {
   scenarios.run(main, autostart: false, files: [("in.obj", mesh)], scene)
 }
 
-fn refusal(message: Str) -> CommandResult {
-  CommandResult { exit_code: 2, stderr: "drape: {message}\n" }
+fn expect_refusal(arguments: Str, message: Str) {
+  expect run_command(arguments) == CommandResult { exit_code: 2, stderr: "drape: {message}\n" }
+  expect Output.all.all(output => saved(output) is none)
 }
 
-test "reads a mesh" with scenarios {
+fn saved(output: Output) -> Text? { read_file("o/{output.file}") }
+
+// The numbers in a saved table, without its heading.
+fn table_of(output: Output) -> List<List<F64>> {
+  text = saved(output) else panic("it wasn't saved")
+  text.lines()[1..].map(line => line.split(',').map(cell => cell.to_float() else panic("{cell}")))
+}
+
+test "saves the shape, the pulls and the history of a run that settles" with scenarios {
   with_mesh(square, () => {
-    expect run_command("in.obj --pins 1-3") == CommandResult { stdout: "4 points, 2 triangles\n" }
+    run = run_command(usual)
+    expect run.exit_code == 0 and run.stderr == "" and saved(:summary) == run.stdout
+    expect run.stdout.starts_with("settled after ")
+    expect run.stdout.contains("cloth: 0.01471 N\ndownward pull on the pins: 0.01471 N\n")
+
+    shape = saved(:shape) else ""
+    expect shape.starts_with("# settled") and shape.ends_with("\nf 1 2 3\nf 2 4 3\n")
+    points = obj.parse(shape).points
+    expect points[..3] == obj.parse(square).points[..3]
+    expect -0.0708 < points[3].z < -0.06
+
+    pulls = table_of(:pulls)
+    expect pulls.map(row => row[0]) == [1.0, 2.0, 3.0]
+    expect pulls.sum(row => row[3]).is_near(-0.01 * 0.15 * 9.80665, 1e-6)
+
+    // The free point carries a sixth of the weight.
+    history = table_of(:history)
+    expect history[0] == [0.0, 0.0, 0.0, 0.0, 0.0]
+    for step in 1..history.size { expect history[step][1] <= history[step - 1][1] }
+    expect history[history.size - 1][2].is_near(points[3].z * 0.01 * 0.15 * 9.80665 / 6.0, 1e-12)
+  })
+}
+
+test "a run that doesn't settle says so everywhere" with scenarios {
+  (option, verdict) = each(("--max-steps 2", "unfinished"), ("--tolerance 1e-30", "stalled"))
+  with_mesh(square, () => {
+    expect run_command(usual).exit_code == 0
+    run = run_command("{usual} {option}")
+    expect run.exit_code == 1 and run.stdout.starts_with(verdict) and saved(:summary) == run.stdout
+    expect (saved(:shape) else "").starts_with("# {verdict}")
+    expect not Output.all.any(output => (saved(output) else "").contains("settled"))
   })
 }
 
 test "refuses a mesh that it can't read" with scenarios {
   with_mesh("v 0 0 0\nv 1 2\n", () => {
-    expect run_command("x --pins 1-3") == refusal("\"x\": no such file or folder")
-    expect run_command("in.obj --pins 1-3")
-      == refusal("line 2 of the mesh: a point needs three numbers, as in `v 0.1 0.2 0`")
+    expect_refusal(usual.replace("in.obj", "x"), "\"x\": no such file or folder")
+    expect_refusal(usual, "line 2 of the mesh: a point needs three numbers, as in `v 0.1 0.2 0`")
   })
 }
 
 test "refuses an inverted triangle" with scenarios {
   with_mesh(square.replace("f 2 4 3", "f 2 3 4"), () => {
-    expect run_command("in.obj --pins 1-3")
-      == refusal("triangle 2 is inverted: it faces the opposite way to the rest of its piece")
+    expect_refusal(
+      usual,
+      "triangle 2 is inverted: it faces the opposite way to the rest of its piece",
+    )
   })
 }
 
 test "identifies each piece that has too few pins" with scenarios {
   with_mesh(square + "v 1 0 0\nv 2 0 0\nv 1 1 0\nf 5 6 7\n", () => {
-    expect run_command("in.obj --pins 1") == refusal("""
+    expect_refusal(usual.replace("1-3", "1"), """
       too few pins: each piece needs three that aren't in one line
         piece 1 has only one pin, so it could spin about it (triangles 1-2; points 1-4)
         piece 2 has no pins, so it would fall (triangles 3; points 5-7)
       """)
-    expect run_command("in.obj --pins 1-8")
-      == refusal("--pins: `1-8` isn't a point from 1 to 7, or a range of them such as 1-3")
+    expect_refusal(
+      usual.replace("1-3", "1-8"),
+      "--pins: `1-8` isn't a point from 1 to 7, or a range of them such as 1-3",
+    )
+  })
+}
+
+test "refuses figures that no fabric has" with scenarios {
+  with_mesh(square, () => {
+    for wrong in ["0", "-1", "nan", "inf"] {
+      expect run_command(usual.replace("150", wrong)).exit_code == 2
+      expect run_command(usual.replace("2000", wrong)).exit_code == 2
+      expect run_command(usual.replace("10", wrong)).exit_code == 2
+      expect run_command("{usual} --tolerance {wrong}").exit_code == 2
+    }
+
+    expect_refusal(
+      usual.replace("150", "1e-320"),
+      "the fabric's figures are too large or too small to compute with",
+    )
+  })
+}
+
+test "doesn't replace the mesh, or hide that it couldn't save" with scenarios {
+  with_mesh(square, () => {
+    write_file("drape.obj", square)
+    expect_refusal("drape.obj --pins 1-3 {cotton} --out .", "the results would replace the mesh")
+    expect read_file("drape.obj") == square
+
+    run = run_command("in.obj --pins 1-3 {cotton} --out drape.obj")
+    expect run.exit_code == 3 and run.stdout == "" and run.stderr.contains("can't save")
   })
 }

@@ -1,0 +1,84 @@
+// Puts a finished run into words and tables.
+import ./geometry { Vector }
+import ./mesh { Mesh }
+import ./obj
+import ./solver { Drape, Ending }
+
+// The word that opens the summary and the shape's file.
+fn verdict(ending: Ending) -> Str {
+  claim (result == "settled") == (ending is :settled)
+
+  match ending {
+    :settled => "settled"
+    :stalled(_) => "stalled"
+    :out_of_steps => "unfinished"
+  }
+}
+
+fn headline(drape: Drape) -> Text {
+  reason = match drape.ending {
+    :settled => "the forces balance"
+    :stalled(none) => "no step lowers the energy any further, but the cloth isn't at rest"
+    :stalled(some(triangle)) => "going any lower would invert triangle {triangle + 1}"
+    :out_of_steps => "the cloth was still moving, so raise --max-steps"
+  }
+
+  "{verdict(drape.ending)} after {drape.descent.steps().with_noun("step", "steps")}: {reason}"
+}
+
+// Rounds to four significant digits.
+fn brief(value: F64) -> Text {
+  if value == 0.0 or not value.is_finite() { return "{value}" }
+  exponent = value.abs().log10().floor().to_int() else panic("it's finite and not zero")
+  if -5 <= exponent <= 3 { return value.to_fixed(3 - exponent) }
+  "{(value / 10.0.pow(F64(exponent))).to_fixed(3)}e{exponent}"
+}
+
+pub fn summary(drape: Drape) -> Text {
+  cloth = drape.descent.cloth
+  forces = cloth.forces(drape.descent.shape)
+  worst = cloth.free_points().map(point => cloth.imbalance(forces, point)).max() else 0.0
+  var pull = Vector.zero()
+  for point, force in forces {
+    if cloth.is_pinned[point] { pull += force }
+  }
+
+  """
+    {headline(drape)}
+    energy: {brief(drape.descent.energy())} J
+    weight of the cloth: {brief(cloth.weights.sum())} N
+    downward pull on the pins: {brief(-pull.z)} N
+    largest net force on a free point: {brief(worst)} of its weight (tolerance {drape.tolerance})
+
+    """
+}
+
+pub fn shape(drape: Drape) -> Text {
+  flat = drape.descent.cloth.mesh
+  points = List.filled_by(flat.points.size, at => flat.points[at] + drape.descent.shape[at])
+  "# {headline(drape)}\n" + obj.format(Mesh { ..flat, points })
+}
+
+// The force that the cloth puts on each pin.
+pub fn pulls(drape: Drape) -> Text {
+  cloth = drape.descent.cloth
+  var text = "point,pull_x_N,pull_y_N,pull_z_N,pull_N\n"
+  for point, pull in cloth.forces(drape.descent.shape) {
+    if not cloth.is_pinned[point] { continue }
+    text.add("{point + 1},{pull.x},{pull.y},{pull.z},{pull.length()}\n")
+  }
+
+  text
+}
+
+pub fn history(drape: Drape) -> Text {
+  var text = "step,total_J,gravity_J,stretch_J,bending_J\n"
+  for step, energy in drape.descent.history {
+    text.add("{step},{energy.total},{energy.gravity},{energy.stretch},{energy.bending}\n")
+  }
+
+  text
+}
+
+expect brief(0.0) == "0" and brief(-0.0123456) == "-0.01235" and brief(1234.4) == "1234"
+expect brief(1.23456e-9) == "1.235e-9" and brief(2e20) == "2.000e20"
