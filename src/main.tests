@@ -1,5 +1,5 @@
 // These tests run the real main on a simulated machine.
-import server/scenarios { CommandResult, read_file, run_command, write_file }
+import server/scenarios { CommandResult, check_concurrent, read_file, run_command, write_file }
 
 const square = "v 0 0 0\nv 0.1 0 0\nv 0 0.1 0\nv 0.1 0.1 0\nf 1 2 3\nf 2 4 3\n"
 const cotton = "--weight 150 --stretch 2000 --bending 10"
@@ -113,4 +113,26 @@ test "doesn't replace the mesh, or hide that it couldn't save" with scenarios {
     run = run_command("in.obj --pins 1-3 {cotton} --out drape.obj")
     expect run.exit_code == 3 and run.stdout == "" and run.stderr.contains("can't save")
   })
+}
+
+const cut_short = "{usual} --max-steps 1"
+
+fn all_saved() -> List<Text?> { Output.all.map(output => saved(output)) }
+
+test "whatever fails, a summary is only ever beside the files of its own run" with scenarios {
+  with_mesh(square, () => {
+    _ = run_command(cut_short)
+    unfinished = all_saved()
+    _ = run_command(usual)
+    settled = all_saved()
+
+    run = simulate(() => run_command(cut_short))
+    expect run.exit_code != 0
+    expect saved(:summary) is none or all_saved() == settled or all_saved() == unfinished
+    if run.exit_code == 1 { expect all_saved() == unfinished }
+  })
+}
+
+test "two runs into one folder don't mix their files" with scenarios {
+  with_mesh(square, () => check_concurrent(usual, cut_short))
 }
