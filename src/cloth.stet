@@ -49,6 +49,12 @@ fn breadth(mesh: Mesh, sides: [Side]) -> F64 {
   math.sum_of(sides, side => mesh.area_vector(side.triangle).length()) / edge.length_squared()
 }
 
+// Returns what takes the place of the stretch stiffness when an edge is pushed shorter. Cloth of
+// that length buckles under pi^2 * bending / length^2, which this reaches at 2% of shortening.
+fn Fabric.slack_stiffness(self, edge: Vector) -> F64 {
+  min(@stretch, math.pi * math.pi * @bending / edge.length_squared() / 0.02)
+}
+
 // Fails if the pins don't hold every piece.
 pub fn Cloth.new(flat: Pattern, take is_pinned: List<Bool>, fabric: Fabric) -> Cloth {
   claim if succeeds { pins.hold_every_piece(flat, result.is_pinned) }
@@ -60,12 +66,20 @@ pub fn Cloth.new(flat: Pattern, take is_pinned: List<Bool>, fabric: Fabric) -> C
     (from, to) = (sides[0].from, sides[0].to)
     origin = mesh.points[from]
     edge = mesh.points[to] - origin
-    springs.push(Spring { from, to, flat: edge, stiffness: fabric.stretch * breadth(mesh, sides) })
+    scale = breadth(mesh, sides)
+    springs.push(Spring {
+      from,
+      to,
+      flat: edge,
+      stiffness: fabric.stretch * scale,
+      slack_stiffness: fabric.slack_stiffness(edge) * scale,
+    })
+
     if sides is [left, right] {
       hinges.push(Hinge {
         points: [from, to, left.apex, right.apex],
         flat: [edge, mesh.points[left.apex] - origin, mesh.points[right.apex] - origin],
-        stiffness: fabric.bending / breadth(mesh, sides),
+        stiffness: fabric.bending / scale,
         triangle: right.triangle,
       })
     }

@@ -35,26 +35,48 @@ test "a strip that's rolled up has the energy of its bending stiffness" {
   expect (energy.bending / (0.5 * cotton.bending / (radius * radius) * area)).is_near(1.0, 0.01)
 }
 
+fn nudged(shape: Shape, nudge: [Vector], amount: F64) -> List<Vector> {
+  List.filled_by(shape.size, point => shape[point] + nudge[point] * amount)
+}
+
+// Simpson's rule: where along a nudge to sample a slope, and the sample's weight in the average.
+// One sample in the middle isn't accurate enough beside a triangle that has nearly collapsed.
+const samples = [(-1.0, 1.0 / 6.0), (0.0, 4.0 / 6.0), (1.0, 1.0 / 6.0)]
+
 test "the forces are the slope of the energy" (seed: u16) {
   cloth = pinned(uneven_grid(2, 2, seed), "1,3,7", jelly)
   shape = noise(9, Int(seed) + 1, 0.02)
-  forces = cloth.forces(shape)
-  for point, nudge in noise(9, Int(seed) + 2, 1e-7) {
-    var ahead = copy shape, behind = copy shape
-    ahead[point] += nudge
-    behind[point] -= nudge
+  for point, motion in noise(9, Int(seed) + 2, 1e-7) {
+    var nudge = cloth.flat_shape(), force = Vector.zero()
+    nudge[point] = motion
+    for (amount, weight) in samples {
+      force += cloth.forces(nudged(shape, nudge, amount))[point] * weight
+    }
+
+    (behind, ahead) = (nudged(shape, nudge, -1.0), nudged(shape, nudge, 1.0))
     work = (cloth.energy(behind).total - cloth.energy(ahead).total) / 2.0
-    expect work.is_near(forces[point].dot(nudge), 1e-13 * (1.0 + forces[point].length()))
+    expect work.is_near(force.dot(motion), 1e-13 * (1.0 + force.length()))
   }
 }
 
 test "the stiffness is the slope of the forces" (seed: u16) {
   cloth = pinned(uneven_grid(2, 2, seed), "1,3,7", jelly)
   (shape, nudge) = (noise(9, Int(seed) + 1, 0.02), noise(9, Int(seed) + 2, 1e-7))
-  ahead = cloth.forces(List.filled_by(9, point => shape[point] + nudge[point]))
-  behind = cloth.forces(List.filled_by(9, point => shape[point] - nudge[point]))
-  for point, change in cloth.stiffness(shape).times(nudge) {
-    error = (behind[point] - ahead[point]) / 2.0 - change
+  (behind, ahead) = (nudged(shape, nudge, -1.0), nudged(shape, nudge, 1.0))
+  var changes = cloth.flat_shape()
+  for (amount, weight) in samples {
+    changes = nudged(changes, cloth.stiffness(nudged(shape, nudge, amount)).times(nudge), weight)
+  }
+
+  // The forces have no one slope where an edge goes from slack to taut.
+  for spring in cloth.springs {
+    length = spring.flat.length()
+    if (spring.span(behind).length() < length) != (spring.span(ahead).length() < length) { return }
+  }
+
+  (forces_behind, forces_ahead) = (cloth.forces(behind), cloth.forces(ahead))
+  for point, change in changes {
+    error = (forces_behind[point] - forces_ahead[point]) / 2.0 - change
     expect error.length() < 1e-13 + 1e-6 * change.length()
   }
 }

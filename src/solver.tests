@@ -64,6 +64,19 @@ test "a strip that leans curls right over" {
   expect hung.area_vector(39).dot(mesh.area_vector(39)) < 0.0
 }
 
+// The table's edge crosses the mesh at every angle, so the cloth can't just fold along its edges.
+test "a cloth hangs down all around a round table" {
+  mesh = uneven_grid(10, 10, 1)
+  from_middle = mesh.points.map(point => (point - vector(0.5, 0.5, 0.0)).length())
+  on_table = List.filled_by(121, point => point).filter(point => from_middle[point] < 0.25)
+  drape = settle(pinned(mesh, on_table.map(point => "{point + 1}").join(",")))
+  for point, distance in from_middle {
+    if distance > 0.45 {
+      expect -drape.descent.shape[point].z > 0.7 * (distance - 0.25)
+    }
+  }
+}
+
 test "any pinned swatch settles, and its pins carry its weight" (seed: u16, extra_pin: u8) {
   mesh = tilted(uneven_grid(3, 3, seed), F64(seed % 360))
   drape = settle(pinned(mesh, "1,2,5,{extra_pin % 16 + 1}"))
