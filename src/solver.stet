@@ -3,11 +3,12 @@
 // Far from the answer, Newton's step is too bold, or isn't downhill at all. So each point is also
 // tied to where it is by a spring of `damping` times its weight, which lets a loose point fall
 // 1 / damping meters in a step. The damping rises when steps fail, and fades while they succeed.
-import ./cholesky { Factor }
+import math
 import ./cloth { Cloth }
 import ./descent { Descent }
 import ./dissection { Front }
-import ./geometry { Vector, diagonal }
+import ./geometry { Vector }
+import ./stability { Stability }
 
 // `tolerance` is the net force that may be left on a free point, as a fraction of its weight.
 pub data Limits { tolerance: F64, max_steps: Size }
@@ -29,31 +30,23 @@ pub type Drape {
 // A run has stalled once this many rounds in a row have failed to lower the energy.
 const patience = 60
 
-// How often a step is halved before it's given up.
-const max_halvings = 5
+// Newton's method creeps toward an unstable balance, so it's worth looking for one this often.
+const rounds_between_topples = 100
 
-// What the search carries from one round to the next.
-type Search { damping: F64, least_damping: F64, blocked_by: Size? = none }
+// What the search carries from one round to the next. `size` is the cloth's, in meters.
+type Search { size: F64, damping: F64, blocked_by: Size? = none }
 
+// The first step may drop a point by a tenth of the cloth's size.
 fn Search.new(cloth: Cloth) -> Search {
-  // The first step may drop a point by a tenth of the cloth's size. The least damping is a
-  // hundredth of what gravity gives a pendulum of that size, which is too little to slow the end.
   size = cloth.mesh.extent(List.filled_by(cloth.mesh.points.size, point => Size(point)))
-  Search { damping: 10.0 / size, least_damping: 0.01 / size }
+  Search { size, damping: 10.0 / size }
 }
 
-// Returns none if the damping is too weak to make the cloth's stiffness positive definite.
-fn factor_stiffness(descent: Descent, fronts: [Front], damping: F64) -> Factor? {
-  var matrix = descent.cloth.stiffness(descent.shape)
-  for point, weight in descent.cloth.weights {
-    matrix.add(point, point, diagonal(damping * weight))
-  }
-
-  cholesky.factor(matrix, fronts)
-}
+// A hundredth of what gravity gives a pendulum of the cloth's size, which is too little to matter.
+fn Search.least_damping(self) -> F64 { 0.01 / @size }
 
 // Halves a step until it's accepted, and returns the fraction of it that was.
-fn Search.step_along(edit self, edit descent: Descent, step: [Vector]) -> F64? {
+fn Search.step_along(edit self, edit descent: Descent, step: [Vector], max_halvings: Size) -> F64? {
   var fraction = 1.0
   for _ in 0..=max_halvings {
     match descent.try_step(step.map(motion => motion * fraction)) {
@@ -69,31 +62,43 @@ fn Search.step_along(edit self, edit descent: Descent, step: [Vector]) -> F64? {
 }
 
 // Takes at most one step, and adjusts the damping by how that went.
-fn Search.round(edit self, edit descent: Descent, fronts: [Front], forces: [Vector]) {
-  factor = factor_stiffness(descent, fronts, @damping) else {
+fn Search.take_newton_step(edit self, edit descent: Descent, fronts: [Front], forces: [Vector]) {
+  factor = stability.factor_damped(descent, fronts, @damping) else {
     @damping *= 4.0
     return
   }
 
-  @damping = match @step_along(edit descent, factor.solve(forces)) {
-    some(fraction) if fraction == 1.0 => max(@damping / 3.0, @least_damping)
+  @damping = match @step_along(edit descent, factor.solve(forces), max_halvings: 5) {
+    some(fraction) if fraction == 1.0 => max(@damping / 3.0, @least_damping())
     some(fraction) => @damping * 0.5 / fraction
     none => @damping * 16.0
   }
 }
 
+// Tips the cloth along a motion that it doesn't resist, in whichever direction the forces favor.
+fn Search.topple(edit self, edit descent: Descent, motion: [Vector], forces: [Vector]) {
+  push = math.sum_of_pairs(motion, forces, (part, force) => part.dot(force))
+  reach = (0.01 * @size).copysign(push)
+  _ = @step_along(edit descent, motion.map(part => part * reach), max_halvings: 30)
+}
+
 pub fn solve(take cloth: Cloth, limits: Limits) -> Drape {
   claim identical(result.descent.cloth, old cloth) and identical(result.tolerance, limits.tolerance)
 
-  var search = Search(cloth), descent = Descent(cloth), idle_rounds = 0
+  var search = Search(cloth), descent = Descent(cloth), rounds = 0, idle_rounds = 0
   fronts = dissection.plan(cloth.stiffness(descent.shape), cloth.mesh.points, cloth.free_points())
   tolerance = limits.tolerance
   loop {
+    rounds += 1
     forces = descent.cloth.forces(descent.shape)
-    if descent.cloth.is_balanced(forces, tolerance) {
-      return Drape { descent, tolerance, ending: :settled }
+    is_balanced = descent.cloth.is_balanced(forces, tolerance)
+    footing = if is_balanced or rounds % rounds_between_topples == 0 {
+      stability.assess(descent, fronts, search.least_damping())
+    } else {
+      Stability.unknown
     }
 
+    if is_balanced and footing is :stable { return Drape { descent, tolerance, ending: :settled } }
     if idle_rounds >= patience {
       return Drape { descent, tolerance, ending: :stalled(search.blocked_by) }
     }
@@ -104,7 +109,12 @@ pub fn solve(take cloth: Cloth, limits: Limits) -> Drape {
 
     energy_before = descent.energy()
     search.blocked_by = none
-    search.round(edit descent, fronts, forces)
+    if footing is :topples(motion) {
+      search.topple(edit descent, motion, forces)
+    } else {
+      search.take_newton_step(edit descent, fronts, forces)
+    }
+
     idle_rounds = if descent.energy() < energy_before { 0 } else { idle_rounds + 1 }
   }
 }

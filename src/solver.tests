@@ -64,6 +64,14 @@ test "a strip that leans curls right over" {
   expect hung.area_vector(39).dot(mesh.area_vector(39)) < 0.0
 }
 
+// A strip buckles under its own weight once it's taller than 1.99 times its bending length.
+test "a strip that stands exactly upright stays up only if it's short" {
+  bending_length = (cotton.bending / (cotton.density * 9.80665)).cbrt()
+  (height, least_drop, most_drop) = each((1.9, 0.0, 1e-4), (2.1, 0.05, 0.5), (8.0, 1.5, 2.0))
+  upright = moved(strip(41, height * bending_length / 40.0), p => vector(0.0, p.y, p.x))
+  expect least_drop < -tip_motion(upright, cotton).z / (height * bending_length) < most_drop
+}
+
 // The table's edge crosses the mesh at every angle, so the cloth can't just fold along its edges.
 test "a cloth hangs down all around a round table" {
   mesh = uneven_grid(10, 10, 1)
