@@ -1,4 +1,5 @@
 // Solves a sparse system by factoring its matrix as L times L's transpose, a front at a time.
+import parallel
 import ./dissection { Front }
 import ./geometry { Block, Vector, diagonal, vector }
 import ./sparse { Matrix }
@@ -53,8 +54,12 @@ fn eliminate(edit rows: Rows, own: Size) -> Bool {
   true
 }
 
+// What eliminating a front and all those below it gives: their columns of L, in the order of the
+// fronts, and what they leave to be added to the later points' entries.
+data Branch { columns: List<Rows>, later: List<Size>, remainder: Rows }
+
 // Returns the dense matrix of a front: its own points' entries, and what its children left.
-fn gather(matrix: Matrix, fronts: [Front], front: Front, remainders: [Rows]) -> Rows {
+fn gather(matrix: Matrix, front: Front, children: [Branch]) -> Rows {
   var rows = List.filled_by(front.points.size, i => List.filled(i + 1, diagonal(0.0)))
   var places = Map<Size, Size>()
   for place, point in front.points { places[point] = place }
@@ -64,10 +69,9 @@ fn gather(matrix: Matrix, fronts: [Front], front: Front, remainders: [Rows]) -> 
     }
   }
 
-  for child in front.children {
-    later = fronts[child].points[fronts[child].own..]
-    targets = later.map(point => places.get(point) else panic("a front has its children's points"))
-    for i, row in remainders[child] {
+  for child in children {
+    targets = child.later.map(point => places.get(point) else panic("the plan lists it"))
+    for i, row in child.remainder {
       for j, block in row { rows[targets[i]][targets[j]] += block }
     }
   }
@@ -75,20 +79,31 @@ fn gather(matrix: Matrix, fronts: [Front], front: Front, remainders: [Rows]) -> 
   rows
 }
 
+data NotPositiveDefinite {}
+
+// The halves on each side of a seam don't touch, so they're factored on separate cores.
+fn factor_branch(matrix: Matrix, fronts: [Front], top: Size) -> Branch fails NotPositiveDefinite {
+  front = fronts[top]
+  children = parallel.map(front.children, child => factor_branch(matrix, fronts, child))
+  var rows = gather(matrix, front, children)
+  if not eliminate(edit rows, front.own) { fail NotPositiveDefinite {} }
+
+  var columns = List<Rows>()
+  for child in take children { columns.append(take child.columns) }
+  columns.push(rows.map(row => copy row[..min(row.size, front.own)]))
+  Branch {
+    columns,
+    later: copy front.points[front.own..],
+    remainder: rows[front.own..].map(row => copy row[front.own..]),
+  }
+}
+
 // Returns none if the matrix isn't positive definite.
 pub fn factor(matrix: Matrix, fronts: [Front]) -> Factor? {
   from fronts
 
-  var columns = List<Rows>(), remainders = List<Rows>()
-  for front in fronts {
-    var rows = gather(matrix, fronts, front, remainders)
-    for child in front.children { remainders[child] = [] }
-    if not eliminate(edit rows, front.own) { return none }
-    remainders.push(rows[front.own..].map(row => copy row[front.own..]))
-    columns.push(rows.map(row => copy row[..min(row.size, front.own)]))
-  }
-
-  Factor { fronts, columns }
+  whole = factor_branch(matrix, fronts, fronts.size - 1) catch _ { return none }
+  Factor { fronts, columns: take whole.columns }
 }
 
 // Returns the motion of the unknown points that these forces on them would cause, and zero for the
