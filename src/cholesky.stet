@@ -25,18 +25,42 @@ fn inverse_root(block: Block) -> Block? {
   }
 }
 
-// Returns the sum of each block of `left` times the transpose of the one in `right`.
-fn dot(left: [Block], right: [Block]) -> Block {
+// A block as three columns, each padded to fill a vector register. The last lane is ignored.
+type Lanes = [[F64; 4]; 3]
+
+inline fn add_outer(edit sum: Lanes, a: Vector, b: Vector) {
+  column = [a.x, a.y, a.z, 0.0]
+  for lane in 0..4 { sum[0][lane] = column[lane].mul_add(b.x, sum[0][lane]) }
+  for lane in 0..4 { sum[1][lane] = column[lane].mul_add(b.y, sum[1][lane]) }
+  for lane in 0..4 { sum[2][lane] = column[lane].mul_add(b.z, sum[2][lane]) }
+}
+
+inline fn to_block(lanes: Lanes) -> Block {
+  Block {
+    x: vector(lanes[0][0], lanes[0][1], lanes[0][2]),
+    y: vector(lanes[1][0], lanes[1][1], lanes[1][2]),
+    z: vector(lanes[2][0], lanes[2][1], lanes[2][2]),
+  }
+}
+
+// Returns the sum of each block of `left` times the transpose of the one in `right`. Most of a run
+// is spent here. It keeps three sums so that one addition needn't wait for another.
+inline fn dot(left: [Block], right: [Block]) -> Block {
   require left.size == right.size
 
-  var sum = diagonal(0.0)
-  for k in 0..left.size { sum += left[k].times(right[k].transpose()) }
-  sum
+  var x = [[0.0; 4]; 3], y = [[0.0; 4]; 3], z = [[0.0; 4]; 3]
+  for k in 0..left.size {
+    add_outer(edit x, left[k].x, right[k].x)
+    add_outer(edit y, left[k].y, right[k].y)
+    add_outer(edit z, left[k].z, right[k].z)
+  }
+
+  to_block(x) + to_block(y) + to_block(z)
 }
 
 // Turns the first `own` columns into L's, and the rest into what's left for the later points.
 // Returns false if the matrix isn't positive definite.
-fn eliminate(edit rows: Rows, own: Size) -> Bool {
+simd fn eliminate(edit rows: Rows, own: Size) -> Bool {
   for i in 0..rows.size {
     for j in 0..=i {
       done = min(j, own)
