@@ -6,6 +6,7 @@ import ./mesh { Mesh, Side }
 import ./pattern { Pattern }
 import ./pins
 import ./sparse { Matrix }
+import ./squashing { Facet }
 import ./stretching { Spring }
 
 const gravity = 9.80665
@@ -21,6 +22,7 @@ pub type Cloth {
   pub readonly is_pinned: List<Bool>,
   pub readonly weights: List<F64>,  // in newtons, for each point
   pub readonly springs: List<Spring>,
+  pub readonly facets: List<Facet>,
   pub readonly hinges: List<Hinge>,
 }
 
@@ -55,6 +57,13 @@ fn Fabric.slack_stiffness(self, edge: Vector) -> F64 {
   min(@stretch, math.pi * math.pi * @bending / edge.length_squared() / 0.02)
 }
 
+fn make_facet(mesh: Mesh, triangle: Size, fabric: Fabric) -> Facet {
+  points = mesh.triangles[triangle]
+  (a, b, c) = (mesh.points[points[0]], mesh.points[points[1]], mesh.points[points[2]])
+  flat_area = mesh.area_vector(triangle).length()
+  Facet { points, flat: [c - b, a - c, b - a], flat_area, stiffness: fabric.stretch }
+}
+
 // Fails if the pins don't hold every piece.
 pub fn Cloth.new(flat: Pattern, take is_pinned: List<Bool>, fabric: Fabric) -> Cloth {
   claim if succeeds { pins.hold_every_piece(flat, result.is_pinned) }
@@ -85,7 +94,8 @@ pub fn Cloth.new(flat: Pattern, take is_pinned: List<Bool>, fabric: Fabric) -> C
     }
   }
 
-  cloth = Cloth { mesh, is_pinned, weights: point_weights(mesh, fabric), springs, hinges }
+  facets = List.filled_by(mesh.triangles.size, triangle => make_facet(mesh, triangle, fabric))
+  cloth = Cloth { mesh, is_pinned, weights: point_weights(mesh, fabric), springs, facets, hinges }
   has_weight = cloth.weights.all(weight => weight >= F64.smallest_normal())
   if not (has_weight and cloth.energy(cloth.flat_shape()).total.is_finite()) { fail OutOfRange {} }
   cloth
@@ -97,6 +107,7 @@ pub fn Cloth.energy(self, shape: Shape) -> Energy {
   var height = math.ExactSum.new(), stretch = math.ExactSum.new(), bending = math.ExactSum.new()
   for point, weight in @weights { height.add_product(weight, shape[point].z) }
   for spring in @springs { stretch.add(spring.energy(shape)) }
+  for facet in @facets { stretch.add(facet.energy(shape)) }
   for hinge in @hinges { bending.add(hinge.energy(shape)) }
 
   var total = copy height
@@ -114,6 +125,7 @@ pub fn Cloth.energy(self, shape: Shape) -> Energy {
 pub fn Cloth.forces(self, shape: Shape) -> List<Vector> {
   var forces = @weights.map(weight => vector(0.0, 0.0, -weight))
   for spring in @springs { spring.add_forces(shape, edit forces) }
+  for facet in @facets { facet.add_forces(shape, edit forces) }
   for hinge in @hinges { hinge.add_forces(shape, edit forces) }
   forces
 }
@@ -122,6 +134,7 @@ pub fn Cloth.forces(self, shape: Shape) -> List<Vector> {
 pub fn Cloth.stiffness(self, shape: Shape) -> Matrix {
   var matrix = Matrix(shape.size)
   for spring in @springs { spring.add_stiffness(shape, edit matrix) }
+  for facet in @facets { facet.add_stiffness(shape, edit matrix) }
   for hinge in @hinges { hinge.add_stiffness(shape, edit matrix) }
   matrix
 }

@@ -43,9 +43,14 @@ fn nudged(shape: Shape, nudge: [Vector], amount: F64) -> List<Vector> {
 // One sample in the middle isn't accurate enough beside a triangle that has nearly collapsed.
 const samples = [(-1.0, 1.0 / 6.0), (0.0, 4.0 / 6.0), (1.0, 1.0 / 6.0)]
 
+// A random shape. Shrunk to 0.6 of its width, most of its triangles resist being squashed.
+fn crumpled(cloth: Cloth, seed: Int, scale: F64) -> List<Vector> {
+  nudged(shape_by(cloth, point => point * scale), noise(9, seed, 0.02), scale)
+}
+
 test "the forces are the slope of the energy" (seed: u16) {
   cloth = pinned(uneven_grid(2, 2, seed), "1,3,7", jelly)
-  shape = noise(9, Int(seed) + 1, 0.02)
+  shape = crumpled(cloth, Int(seed) + 1, each(1.0, 0.6))
   for point, motion in noise(9, Int(seed) + 2, 1e-7) {
     var nudge = cloth.flat_shape(), force = Vector.zero()
     nudge[point] = motion
@@ -61,7 +66,7 @@ test "the forces are the slope of the energy" (seed: u16) {
 
 test "the stiffness is the slope of the forces" (seed: u16) {
   cloth = pinned(uneven_grid(2, 2, seed), "1,3,7", jelly)
-  (shape, nudge) = (noise(9, Int(seed) + 1, 0.02), noise(9, Int(seed) + 2, 1e-7))
+  (shape, nudge) = (crumpled(cloth, Int(seed) + 1, each(1.0, 0.6)), noise(9, Int(seed) + 2, 1e-7))
   (behind, ahead) = (nudged(shape, nudge, -1.0), nudged(shape, nudge, 1.0))
   var changes = cloth.flat_shape()
   for (amount, weight) in samples {

@@ -98,6 +98,12 @@ test "any pinned swatch settles, and its pins carry its weight" (seed: u16, extr
   expect (pull + vector(0.0, 0.0, weight)).length() <= 1e-4 * weight
 }
 
+test "a stretchy knit that slumps over its pins isn't trapped by a squashed triangle" {
+  knit = Fabric { density: 0.25, stretch: 30.0, bending: 3e-6 }
+  upright = moved(grid(3, 3), p => vector(p.x, 0.0, p.y))
+  _ = settle(pinned(upright, each("1,2,5", "2,3,6", "3,6,7", "3,4,7"), knit))
+}
+
 test "a scrap beside a large piece settles too" {
   drape = settle(pinned(beside(grid(1, 1, 1.0), grid(1, 1, 0.001)), "1-7"))
   expect drape.descent.shape[7].z < 0.0
@@ -116,4 +122,10 @@ test "a run that's cut short isn't settled" {
 test "a run stalls if rounding keeps it from its tolerance" {
   drape = solve(pinned(grid(2, 2), "1,2,4"), Limits { ..usual, tolerance: 1e-30 })
   expect drape.ending == :stalled(none)
+}
+
+test "a run stalls, and names the triangle, if the cloth is too weak to keep its triangles whole" {
+  syrup = Fabric { ..cotton, stretch: 1e-30, bending: 1e-30 }
+  upright = moved(grid(1, 1), p => vector(p.x, 0.0, p.y))
+  expect solve(pinned(upright, "1-3", syrup), usual).ending == :stalled(1)
 }
