@@ -59,7 +59,7 @@ fn Fabric.slack_stiffness(self, edge: Vector) -> F64 {
 
 fn make_facet(mesh: Mesh, triangle: Size, fabric: Fabric) -> Facet {
   points = mesh.triangles[triangle]
-  (a, b, c) = (mesh.points[points[0]], mesh.points[points[1]], mesh.points[points[2]])
+  (a, b, c) = mesh.corners(triangle)
   flat_area = mesh.area_vector(triangle).length()
   Facet { points, flat: [c - b, a - c, b - a], flat_area, stiffness: fabric.stretch }
 }

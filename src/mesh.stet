@@ -56,9 +56,14 @@ pub fn Mesh.pieces(self) -> List<Piece> {
   })
 }
 
-pub fn Mesh.area_vector(self, triangle: Size) -> Vector {
+pub fn Mesh.corners(self, triangle: Size) -> (Vector, Vector, Vector) {
   [a, b, c] = @triangles[triangle]
-  geometry.area_vector(@points[b] - @points[a], @points[c] - @points[a])
+  (@points[a], @points[b], @points[c])
+}
+
+pub fn Mesh.area_vector(self, triangle: Size) -> Vector {
+  (a, b, c) = @corners(triangle)
+  geometry.area_vector(b - a, c - a)
 }
 
 // Returns the diagonal of the box around these points.

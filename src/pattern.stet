@@ -1,5 +1,4 @@
 // Decides whether a mesh is flat cloth that could be cut out.
-import arrays
 import ./geometry { Vector, negligible }
 import ./mesh { Mesh, Piece }
 
@@ -29,7 +28,7 @@ pub fn Flaw.message(self) -> Text {
 pub type Pattern { pub readonly mesh: Mesh, pub readonly pieces: List<Piece> }
 
 fn longest_side(mesh: Mesh, triangle: Size) -> F64 {
-  [a, b, c] = arrays.map(mesh.triangles[triangle], point => mesh.points[point])
+  (a, b, c) = mesh.corners(triangle)
   max((b - a).length(), max((c - b).length(), (a - c).length()))
 }
 
