@@ -9,6 +9,9 @@
 - **When has a triangle in space "turned inside out"?** Here, when one step turns its face by a
   right angle or more, or folds it through a neighbor. Any amount of turning is fine if it's spread
   over several steps.
+- **May the stretch energy be more than plain springs?** Springs alone kept a tablecloth up like
+  foil, and let triangles flatten until a run stalled. So edges give way when pushed, and triangles
+  resist being squashed (README.md, The model). The constants in those terms aren't measured.
 
 ## Rules that must always hold
 1. The energy never rises from one accepted step to the next.
@@ -17,3 +20,19 @@
 4. A run is only called settled if the forces on every free point balance.
 5. A pinned point never moves.
 6. The pulls on the pins of a settled cloth add up to its weight.
+
+## Other rules
+- Weight and both stiffnesses have to be above zero.
+- In the input, a distance of up to 1/10,000 of a piece's size counts as none, in deciding whether
+  it's flat and whether its pins are in line. A triangle has collapsed if its height is at most
+  1/10,000 of its longest side.
+- During a run, a triangle has collapsed at 1/1,000 of its flat area.
+- The triangles that are named as inside out are those in the minority in their piece. Only the
+  first flaw in a mesh is reported, but every piece with too few pins is.
+- A mesh is refused if a point is in no triangle, or two triangles lie on the same side of an edge
+  that they share. Other overlaps count as collisions, and are ignored.
+- Sizes and figures that would overflow a float from the start are refused.
+- Textures, normals and groups in the mesh are ignored, and aren't copied to the draped shape.
+- A run has stalled after 60 tries in a row that don't lower the energy.
+- The same input always gives the same drape, even where the cloth could topple either way.
+- A run replaces earlier results in its folder, but never its own mesh. A refused run leaves them.
