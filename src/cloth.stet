@@ -66,7 +66,10 @@ fn make_facet(mesh: Mesh, triangle: Size, fabric: Fabric) -> Facet {
 
 // Fails if the pins don't hold every piece.
 pub fn Cloth.new(flat: Pattern, take is_pinned: List<Bool>, fabric: Fabric) -> Cloth {
-  claim if succeeds { pins.hold_every_piece(flat, result.is_pinned) }
+  claim if succeeds { pins.hold_every_piece(flat, old is_pinned) }
+  claim if succeeds {
+    identical(result.mesh, flat.mesh) and identical(result.is_pinned, old is_pinned)
+  }
 
   pins.check(flat, is_pinned)
   mesh = flat.mesh

@@ -65,13 +65,15 @@ fn is_off_line(mesh: Mesh, piece_extent: F64, a: Size, b: Size, c: Size) -> Bool
   line.cross(mesh.points[c] - mesh.points[a]).length() > negligible * piece_extent * line.length()
 }
 
+spec fn is_a_pin(is_pinned: [Bool], point: Size) -> Bool { is_pinned.get(point) == true }
+
 spec fn is_held(mesh: Mesh, piece: Piece, is_pinned: [Bool]) -> Bool {
-  piece.points.count(point => is_pinned[point]) >= 3 and any a in piece.points {
+  piece.points.count(point => is_a_pin(is_pinned, point)) >= 3 and any a in piece.points {
     any b in piece.points {
       any c in piece.points {
-        is_pinned[a]
-          and is_pinned[b]
-          and is_pinned[c]
+        is_a_pin(is_pinned, a)
+          and is_a_pin(is_pinned, b)
+          and is_a_pin(is_pinned, c)
           and is_off_line(mesh, mesh.extent(piece.points), a, b, c)
       }
     }
