@@ -12,6 +12,9 @@
 - **May the stretch energy be more than plain springs?** Springs alone kept a tablecloth up like
   foil, and let triangles flatten until a run stalled. So edges give way when pushed, and triangles
   resist being squashed (README.md, The model). The constants in those terms aren't measured.
+- **How close do the pulls have to be to the weight?** Here, within 1/10,000 of it, which is what
+  the default tolerance gives. A looser `--tolerance` doesn't loosen that, so such a run may take a
+  few more steps. It's for the whole cloth, and not for each piece or each pin.
 
 ## Rules that must always hold
 1. The energy never rises from one accepted step to the next.
@@ -19,7 +22,8 @@
 3. A piece that could fall or spin is refused, and I'm told which one it is.
 4. A run is only called settled if the forces on every free point balance.
 5. A pinned point never moves.
-6. The pulls on the pins of a settled cloth add up to its weight.
+6. The pulls on the pins of a settled cloth add up to its weight: their sum, as a vector, is within
+   1/10,000 of it, whatever the tolerance.
 
 ## Other rules
 - Weight and both stiffnesses have to be above zero.

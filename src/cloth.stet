@@ -11,6 +11,9 @@ import ./stretching { Spring }
 
 const gravity = 9.80665
 
+// How far the sum of the pulls on the pins may be from the cloth's weight, as a fraction of it.
+const pull_tolerance = 1e-4
+
 pub data Fabric {
   density: F64,  // kg/m^2
   stretch: F64,  // N/m: the tension for each meter of width, divided by the strain
@@ -163,4 +166,36 @@ pub fn Cloth.is_balanced(self, forces: [Vector], tolerance: F64) -> Bool {
   }
 
   true
+}
+
+// In newtons.
+pub fn Cloth.weight(self) -> F64 { @weights.sum() }
+
+// Adds up the pulls on the pins.
+pub fn Cloth.total_pull(self, forces: [Vector]) -> Vector {
+  require forces.size == @is_pinned.size
+
+  claim identical(result, pull_on_first(@is_pinned, forces, forces.size))
+
+  var total = Vector.zero()
+  for point, force in forces {
+    invariant identical(total, pull_on_first(@is_pinned, forces, point))
+
+    if @is_pinned[point] { total += force }
+  }
+
+  total
+}
+
+// The sum of the forces on the pins that are among the first `count` points.
+pub spec fn pull_on_first(is_pinned: [Bool], forces: [Vector], count: Int) -> Vector {
+  force = forces.get(count - 1) else return Vector.zero()
+  earlier = pull_on_first(is_pinned, forces, count - 1)
+  if is_pinned.get(count - 1) == true { earlier + force } else { earlier }
+}
+
+// Whether the pulls add up to the weight, straight down. What's left on the free points is missing
+// from the pins, so a loose tolerance on those wouldn't ensure this.
+pub fn Cloth.pins_carry_weight(self, forces: [Vector]) -> Bool {
+  (@total_pull(forces) / @weight() - vector(0.0, 0.0, -1.0)).length() <= pull_tolerance
 }

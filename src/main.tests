@@ -47,6 +47,18 @@ test "saves the shape, the pulls and the history of a run that settles" with sce
   })
 }
 
+test "the pulls add up to the weight, however loose the tolerance" with scenarios {
+  with_mesh(square.replace("0.1", "1"), () => {
+    run = run_command("{usual} --tolerance 0.999")
+    expect run.exit_code == 0
+    expect run.stdout.contains("cloth: 1.471 N\ndownward pull on the pins: 1.471 N\n")
+
+    (pulls, weight) = (table_of(:pulls), 0.15 * 9.80665)
+    sideways = pulls.sum(row => row[1]).hypot(pulls.sum(row => row[2]))
+    expect sideways.hypot(pulls.sum(row => row[3]) + weight) <= 1e-4 * weight
+  })
+}
+
 test "a run that doesn't settle says so everywhere" with scenarios {
   (option, verdict) = each(("--max-steps 2", "unfinished"), ("--tolerance 1e-30", "stalled"))
   with_mesh(square, () => {

@@ -1,5 +1,4 @@
 // Puts a finished run into words and tables.
-import ./geometry { Vector }
 import ./mesh { Mesh }
 import ./obj
 import ./solver { Drape, Ending }
@@ -38,16 +37,12 @@ pub fn summary(drape: Drape) -> Text {
   cloth = drape.descent.cloth
   forces = cloth.forces(drape.descent.shape)
   worst = cloth.free_points().map(point => cloth.imbalance(forces, point)).max() else 0.0
-  var pull = Vector.zero()
-  for point, force in forces {
-    if cloth.is_pinned[point] { pull += force }
-  }
 
   """
     {headline(drape)}
     energy: {brief(drape.descent.energy())} J
-    weight of the cloth: {brief(cloth.weights.sum())} N
-    downward pull on the pins: {brief(-pull.z)} N
+    weight of the cloth: {brief(cloth.weight())} N
+    downward pull on the pins: {brief(-cloth.total_pull(forces).z)} N
     largest net force on a free point: {brief(worst)} of its weight (tolerance {drape.tolerance})
 
     """

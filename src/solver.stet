@@ -27,6 +27,16 @@ pub type Drape {
     @descent.cloth.is_balanced(@descent.cloth.forces(@descent.shape), @tolerance)
   }
 
+  // Whatever the tolerance, the pulls on its pins then add up to its weight, to 1 part in 10,000.
+  claim if @ending is :settled { pull_error(@descent) <= 1e-4 }
+
+// How far the sum of the pulls is from the cloth's weight, straight down, as a fraction of it.
+spec fn pull_error(descent: Descent) -> F64 {
+  forces = descent.cloth.forces(descent.shape)
+  pull = cloth.pull_on_first(descent.cloth.is_pinned, forces, forces.size)
+  (pull / descent.cloth.weights.sum() - geometry.vector(0.0, 0.0, -1.0)).length()
+}
+
 // A run has stalled once this many rounds in a row have failed to lower the energy.
 const patience = 60
 
@@ -91,7 +101,8 @@ pub fn solve(take cloth: Cloth, limits: Limits) -> Drape {
   loop {
     rounds += 1
     forces = descent.cloth.forces(descent.shape)
-    is_balanced = descent.cloth.is_balanced(forces, tolerance)
+    is_balanced =
+      descent.cloth.is_balanced(forces, tolerance) and descent.cloth.pins_carry_weight(forces)
     footing = if is_balanced or rounds % rounds_between_topples == 0 {
       stability.assess(descent, fronts, search.least_damping())
     } else {

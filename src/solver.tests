@@ -87,7 +87,10 @@ test "a cloth hangs down all around a round table" {
 
 test "any pinned swatch settles, and its pins carry its weight" (seed: u16, extra_pin: u8) {
   mesh = tilted(uneven_grid(3, 3, seed), F64(seed % 360))
-  drape = settle(pinned(mesh, "1,2,5,{extra_pin % 16 + 1}"))
+  limits = Limits { ..usual, tolerance: each(1e-4, 0.999) }
+  drape = solve(pinned(mesh, "1,2,5,{extra_pin % 16 + 1}"), limits)
+  expect drape.ending == :settled
+
   cloth = drape.descent.cloth
   var pull = Vector.zero()
   for point, force in cloth.forces(drape.descent.shape) {
