@@ -102,7 +102,8 @@ pub fn Cloth.new(flat: Pattern, take is_pinned: List<Bool>, fabric: Fabric) -> C
 
   facets = List.filled_by(mesh.triangles.size, triangle => make_facet(mesh, triangle, fabric))
   cloth = Cloth { mesh, is_pinned, weights: point_weights(mesh, fabric), springs, facets, hinges }
-  has_weight = cloth.weights.all(weight => weight >= F64.smallest_normal())
+  has_weight =
+    cloth.weights.all(weight => weight >= F64.smallest_normal()) and cloth.weight().is_finite()
   if not (has_weight and cloth.energy(cloth.flat_shape()).total.is_finite()) { fail OutOfRange {} }
   cloth
 }

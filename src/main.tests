@@ -116,6 +116,23 @@ test "refuses figures that no fabric has" with scenarios {
   })
 }
 
+test "refuses a cloth whose weight overflows, though each point's fits" with scenarios {
+  with_mesh(square.replace("0.1", "15"), () => {
+    expect_refusal(
+      usual.replace("1-3", "1-4").replace("150", "1e308"),
+      "the fabric's figures are too large or too small to compute with",
+    )
+  })
+}
+
+test "gives the strength of a pull that's very large or very small" with scenarios {
+  weight = each("1e200", "1e-200")
+  with_mesh(square, () => {
+    expect run_command(usual.replace("1-3", "1-4").replace("150", weight)).exit_code == 0
+    expect table_of(:pulls).all(row => row[4] > 0.0 and row[4] == -row[3])
+  })
+}
+
 test "doesn't replace the mesh, or hide that it couldn't save" with scenarios {
   with_mesh(square, () => {
     write_file("drape.obj", square)

@@ -60,7 +60,10 @@ pub fn pulls(drape: Drape) -> Text {
   var text = "point,pull_x_N,pull_y_N,pull_z_N,pull_N\n"
   for point, pull in cloth.forces(drape.descent.shape) {
     if not cloth.is_pinned[point] { continue }
-    text.add("{point + 1},{pull.x},{pull.y},{pull.z},{pull.length()}\n")
+
+    // `length` squares the parts, which can overflow or round to zero.
+    strength = pull.x.hypot(pull.y).hypot(pull.z)
+    text.add("{point + 1},{pull.x},{pull.y},{pull.z},{strength}\n")
   }
 
   text
