@@ -1,14 +1,10 @@
 // A mesh of triangles. Code counts points and triangles from 0, and the user counts them from 1.
-import graph
 import ./geometry { Vector }
 
 // The points at a triangle's corners. Their order says which side is its face.
 pub type Triangle = [Size; 3]
 
 pub data Mesh { points: List<Vector>, triangles: List<Triangle> }
-
-// Triangles that are joined by their edges, and all their corners. Both are in rising order.
-pub data Piece { triangles: List<Size>, points: List<Size> }
 
 // One side of a triangle, in the direction that its corners go around, and the corner opposite.
 pub data Side { triangle: Size, from: Size, to: Size, apex: Size }
@@ -33,27 +29,6 @@ pub fn Mesh.edges(self) -> List<List<Side>> {
   }
 
   by_ends.values()
-}
-
-// Returns the pieces in the order of their first triangles.
-pub fn Mesh.pieces(self) -> List<Piece> {
-  var joined = graph.UnionFind.new()
-  for sides in @edges() {
-    for side in sides[1..] { _ = joined.union(sides[0].triangle, side.triangle) }
-  }
-
-  var by_root = Map<Size, List<Size>>()
-  for triangle, root in joined.labels(@triangles.size) {
-    by_root.get_or_insert(root, []).push(triangle)
-  }
-
-  by_root.values().map(triangles => {
-    var points = List<Size>()
-    for triangle in triangles { points.extend(@triangles[triangle]) }
-    points.sort()
-    points.dedup()
-    Piece { triangles, points }
-  })
 }
 
 pub fn Mesh.corners(self, triangle: Size) -> (Vector, Vector, Vector) {

@@ -1,6 +1,7 @@
 // Decides whether a mesh is flat cloth that could be cut out.
 import ./geometry { Vector, negligible }
-import ./mesh { Mesh, Piece }
+import ./mesh { Mesh }
+import ./pieces { Piece }
 
 pub type Flaw =
   | no_triangles
@@ -26,6 +27,7 @@ pub fn Flaw.message(self) -> Text {
 
 // A mesh that has passed `check`, which is the only way to make one.
 pub type Pattern { pub readonly mesh: Mesh, pub readonly pieces: List<Piece> }
+  claim pieces.are_all_of(@mesh.triangles, @pieces)
 
 fn longest_side(mesh: Mesh, triangle: Size) -> F64 {
   (a, b, c) = mesh.corners(triangle)
@@ -116,8 +118,8 @@ pub fn check(take mesh: Mesh) -> Pattern {
   if mesh.triangles.is_empty() { fail Flaw.no_triangles }
   check_triangles(mesh)
   check_every_point_is_used(mesh)
-  pieces = mesh.pieces()
-  for piece in pieces { check_piece(mesh, piece) }
+  found = pieces.find(mesh)
+  for piece in found { check_piece(mesh, piece) }
   check_edges(mesh)
-  Pattern { mesh, pieces }
+  Pattern { mesh, pieces: found }
 }

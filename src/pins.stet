@@ -1,7 +1,8 @@
 // Reads the list of pins, and decides whether they hold every piece of the cloth.
 import ./geometry { negligible }
-import ./mesh { Mesh, Piece }
+import ./mesh { Mesh }
 import ./pattern { Pattern }
+import ./pieces { Piece }
 
 pub data BadPin { word: Text, point_count: Size }
 
