@@ -59,3 +59,21 @@ test "refuses what isn't a flat sheet" {
   stray.points.push(vector(1.0, 1.0, 0.0))
   expect check(stray) fails :loose_point(4)
 }
+
+// The sheet measures 0.3 by 0.4 m, so its size is 0.5 m.
+test "a piece is flat only if no point is more than 1/10,000 of its size out of plane" {
+  (height, is_flat) = each((4.9e-5, true), (5.1e-5, false), (-4.9e-5, true), (-5.1e-5, false))
+  var sheet = grid(3, 4)
+  sheet.points[each(5, 14)].z = height
+
+  // A large piece beside it doesn't make the limit any looser.
+  mesh = beside(grid(1, 1, 3.0), tilted(sheet, each(0.0, 90.0)))
+  if is_flat { expect check(mesh) succeeds } else { expect check(mesh) fails :not_flat(2) }
+}
+
+test "a triangle has collapsed if its height is at most 1/10,000 of its longest side" {
+  (height, is_whole) = each((2.02e-4, true), (1.98e-4, false))
+  points = [vector(0.0, 0.0, 0.0), vector(2.0, 0.0, 0.0), vector(0.5, 0.0, height)]
+  mesh = Mesh { points: copy points[..], triangles: [each([0, 1, 2], [1, 2, 0], [2, 0, 1])] }
+  if is_whole { expect check(mesh) succeeds } else { expect check(mesh) fails :collapsed(0) }
+}
