@@ -14,7 +14,7 @@ spec fn share_an_edge(first: Triangle, second: Triangle) -> Bool {
 }
 
 // Whether some triangles could be lifted away from the others without cutting along an edge.
-spec fn comes_away(triangles: [Triangle], part: [Size]) -> Bool {
+pub spec fn comes_away(triangles: [Triangle], part: [Size]) -> Bool {
   every a in 0..triangles.size {
     every b in 0..triangles.size {
       if share_an_edge(triangles[a], triangles[b]) { part.has(a) == part.has(b) }
@@ -45,7 +45,7 @@ spec fn are_corners(triangles: [Triangle], members: [Size], points: [Size]) -> B
 }
 
 // A piece is neither part of a larger one, nor two that were taken for one.
-spec fn is_a_piece(triangles: [Triangle], piece: Piece) -> Bool {
+pub spec fn is_a_piece(triangles: [Triangle], piece: Piece) -> Bool {
   piece.triangles.size > 0
     and comes_away(triangles, piece.triangles)
     and holds_together(triangles, piece.triangles)
@@ -53,7 +53,7 @@ spec fn is_a_piece(triangles: [Triangle], piece: Piece) -> Bool {
     and is_rising(piece.points)
 }
 
-spec fn is_in_any(pieces: [Piece], triangle: Size) -> Bool {
+pub spec fn is_in_any(pieces: [Piece], triangle: Size) -> Bool {
   any piece in pieces { piece.triangles.has(triangle) }
 }
 

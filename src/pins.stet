@@ -60,6 +60,8 @@ pub fn TooFewPins.message(self) -> Text {
   lines.join("\n")
 }
 
+fn distance(mesh: Mesh, a: Size, b: Size) -> F64 { (mesh.points[b] - mesh.points[a]).length() }
+
 // Whether c is farther from the line through a and b than rounding could explain.
 fn is_off_line(mesh: Mesh, piece_extent: F64, a: Size, b: Size, c: Size) -> Bool {
   line = mesh.points[b] - mesh.points[a]
@@ -68,21 +70,43 @@ fn is_off_line(mesh: Mesh, piece_extent: F64, a: Size, b: Size, c: Size) -> Bool
 
 spec fn is_a_pin(is_pinned: [Bool], point: Size) -> Bool { is_pinned.get(point) == true }
 
+spec fn pins_of(piece: Piece, is_pinned: [Bool]) -> [Size] {
+  piece.points.filter(point => is_a_pin(is_pinned, point))
+}
+
+// Whether no pin is farther from a than b is. Rounding could tilt a line through two close pins.
+spec fn spans(mesh: Mesh, pins: [Size], a: Size, b: Size) -> Bool {
+  every pin in pins { not distance(mesh, a, pin) > distance(mesh, a, b) }
+}
+
 spec fn is_held(mesh: Mesh, piece: Piece, is_pinned: [Bool]) -> Bool {
-  piece.points.count(point => is_a_pin(is_pinned, point)) >= 3 and any a in piece.points {
-    any b in piece.points {
-      any c in piece.points {
-        is_a_pin(is_pinned, a)
-          and is_a_pin(is_pinned, b)
-          and is_a_pin(is_pinned, c)
-          and is_off_line(mesh, mesh.extent(piece.points), a, b, c)
+  pins = pins_of(piece, is_pinned)
+  pins.size >= 3 and any b in pins {
+    spans(mesh, pins, pins[0], b)
+      and any c in pins { is_off_line(mesh, mesh.extent(piece.points), pins[0], b, c) }
+  }
+}
+
+// Whether what the user is told about a piece is true.
+spec fn has_weakness(mesh: Mesh, piece: Piece, is_pinned: [Bool], weakness: Weakness) -> Bool {
+  pins = pins_of(piece, is_pinned)
+  match weakness {
+    :no_pins => pins.size == 0
+    :one_pin => pins.size == 1
+    :two_pins => pins.size == 2
+    :in_line => pins.size >= 3 and any b in pins {
+      spans(mesh, pins, pins[0], b) and every c in pins {
+        not is_off_line(mesh, mesh.extent(piece.points), pins[0], b, c)
       }
     }
   }
 }
 
 fn find_weakness(mesh: Mesh, piece: Piece, is_pinned: [Bool]) -> Weakness? {
-  claim if result is none { is_held(mesh, piece, is_pinned) }
+  claim match result {
+    none => is_held(mesh, piece, is_pinned)
+    some(weakness) => has_weakness(mesh, piece, is_pinned, weakness)
+  }
 
   pins = piece.points.filter(point => is_pinned[point])
   if pins.size == 0 { return :no_pins }
@@ -91,8 +115,10 @@ fn find_weakness(mesh: Mesh, piece: Piece, is_pinned: [Bool]) -> Weakness? {
 
   // The line is drawn through pins that are far apart, so that rounding can't tilt it.
   first = pins[0]
-  farthest = pins.max_by(pin => (mesh.points[pin] - mesh.points[first]).length())
-    else panic("there are three pins")
+  farthest = pins.max_by(pin => distance(mesh, first, pin)) else panic("there are three pins")
+  prove pins == pins_of(piece, is_pinned)
+  prove pins.has(farthest)
+  prove spans(mesh, pins, first, farthest)
   extent = mesh.extent(piece.points)
   for pin in pins {
     if is_off_line(mesh, extent, first, farthest, pin) { return none }
@@ -105,12 +131,55 @@ pub spec fn hold_every_piece(flat: Pattern, is_pinned: [Bool]) -> Bool {
   every piece in flat.pieces { is_held(flat.mesh, piece, is_pinned) }
 }
 
+spec fn is_a_corner(mesh: Mesh, part: [Size], point: Size) -> Bool {
+  any triangle in part {
+    triangle < mesh.triangles.size and mesh.triangles[triangle].has(point)
+  }
+}
+
+// This doesn't mention the pieces: any triangles that aren't joined to the rest by an edge have
+// three different pins among their own corners.
+pub proof fn nothing_can_fall(flat: Pattern, is_pinned: [Bool], part: List<Size>) {
+  require hold_every_piece(flat, is_pinned), pieces.comes_away(flat.mesh.triangles, part)
+  require part.size > 0, part[0] < flat.mesh.triangles.size
+
+  claim any a: Size, b: Size, c: Size {
+    a < b < c
+      and [a, b, c].all(point => is_a_pin(is_pinned, point) and is_a_corner(flat.mesh, part, point))
+  }
+
+  prove pieces.is_in_any(flat.pieces, part[0])
+
+  if flat.pieces.first_where(piece => piece.triangles.has(part[0])) is some(piece) {
+    prove pieces.is_a_piece(flat.mesh.triangles, piece)
+    prove every triangle in piece.triangles { part.has(triangle) }
+    prove every point in piece.points { is_a_corner(flat.mesh, part, point) }
+    pins = pins_of(piece, is_pinned)
+    prove pins.size >= 3
+    prove every j in 0..piece.points.size {
+      every i in 0..j { piece.points[i] < piece.points[j] }
+    }
+
+    prove pins[0] < pins[1] < pins[2]
+  }
+}
+
 // Fails with every piece that could fall or spin.
 pub fn check(flat: Pattern, is_pinned: [Bool]) {
   require is_pinned.size == flat.mesh.points.size
 
-  claim if succeeds {
-    every piece in flat.pieces { is_held(flat.mesh, piece, is_pinned) }
+  claim if succeeds { hold_every_piece(flat, is_pinned) }
+
+  // A refusal names every piece that isn't held, and what it says of each is true.
+  claim if fails TooFewPins { loose } {
+    loose.size > 0
+      and (every number, piece in flat.pieces {
+        is_held(flat.mesh, piece, is_pinned) or loose.any(named => named.number == number)
+      })
+      and every named in loose {
+        flat.pieces.get(named.number) == named.piece
+          and has_weakness(flat.mesh, named.piece, is_pinned, named.weakness)
+      }
   }
 
   var loose = List<LoosePiece>()

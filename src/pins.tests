@@ -59,3 +59,13 @@ test "a sheet is held just when three of its pins make a triangle" {
   list = pins.map(pin => "{pin + 1}").join(",")
   expect weaknesses(grid(2, 2), list).is_empty() == has_triangle
 }
+
+// The sheet's size is 0.5 m. Its first two pins are so close that the line through them is no
+// guide.
+test "pins are in line unless one is more than 1/10,000 of the piece's size off it" {
+  (offset, is_in_line) = each((4.9e-5, true), (5.1e-5, false))
+  var sheet = grid(3, 4)
+  sheet.points[1] = vector(0.001, offset, 0.0)
+  loose = weaknesses(beside(tilted(sheet, each(0.0, 90.0)), grid(1, 1, 3.0)), "1-4,21-23")
+  expect loose == if is_in_line { [(0, :in_line)] } else { [] }
+}
