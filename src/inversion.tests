@@ -1,4 +1,4 @@
-import ./geometry { vector }
+import ./geometry { Vector, vector }
 import ./swatches { grid, noise, pinned, tilted }
 
 // One square, whose second triangle is folded about the diagonal by this angle.
@@ -23,6 +23,19 @@ test "finds a triangle that collapses on the way, though it ends up whole" {
   cloth = pinned(grid(1, 1), "1-3")
   half_turned = cloth.mesh.points.map(point => point * -2.0)
   expect find(cloth, cloth.flat_shape(), half_turned) == 0
+}
+
+test "a triangle has collapsed at 1/1,000 of its flat area, at the end of a step or on the way" {
+  cloth = pinned(grid(1, 1, each(1e-9, 0.1, 1e3)), "1-3")
+  (fraction, found) = each((1.01e-3, none), (0.99e-3, some(0)))
+  narrowed = cloth.mesh.points.map(p => vector(p.x * (fraction - 1.0), 0.0, 0.0))
+  expect find(cloth, cloth.flat_shape(), narrowed) == found
+
+  // Halfway through a turn in its plane, cloth has cos^2 of half the angle of its area.
+  angle = 2.0 * fraction.sqrt().acos()
+  (cos, sin) = (angle.cos(), angle.sin())
+  turned = cloth.mesh.points.map(p => vector(p.x * cos - p.y * sin, p.x * sin + p.y * cos, 0.0) - p)
+  expect find(cloth, cloth.flat_shape(), turned) == found
 }
 
 test "cloth may roll right over gradually, but not at once" {
