@@ -28,17 +28,24 @@ fn Wing.new(edge: Vector, to_apex: Vector) -> Wing {
   Wing { outward, normal: edge.cross(outward) / edge.length(), height, foot }
 }
 
+// From a hinge's first point to the others.
+pub data Arms { edge: Vector, left: Vector, right: Vector }
+
+pub fn Hinge.arms(self, shape: Shape) -> Arms {
+  origin = shape[@points[0]]
+  Arms {
+    edge: @flat[0] + (shape[@points[1]] - origin),
+    left: @flat[1] + (shape[@points[2]] - origin),
+    right: @flat[2] + (shape[@points[3]] - origin),
+  }
+}
+
 // A hinge in one shape.
 data Pose { edge: Vector, left: Wing, right: Wing }
 
 fn Hinge.pose(self, shape: Shape) -> Pose {
-  origin = shape[@points[0]]
-  edge = @flat[0] + (shape[@points[1]] - origin)
-  Pose {
-    edge,
-    left: Wing(edge, @flat[1] + (shape[@points[2]] - origin)),
-    right: Wing(edge, @flat[2] + (shape[@points[3]] - origin)),
-  }
+  Arms { edge, left, right } = @arms(shape)
+  Pose { edge, left: Wing(edge, left), right: Wing(edge, right) }
 }
 
 // This is 2 sin / (1 + cos), in a form that stays accurate as the hinge closes.

@@ -1,6 +1,8 @@
 // Decides whether a step would collapse a triangle or turn one inside out. A triangle is compared
 // with itself just before the step, and not with the flat pattern, so cloth may curl right over.
+import ./closing
 import ./cloth { Cloth }
+import ./folding { Hinge }
 import ./geometry { Shape }
 import ./sweep { Sides, Sweep }
 
@@ -24,15 +26,18 @@ fn collapsed_area(cloth: Cloth, triangle: Size) -> F64 {
   collapsed_fraction * cloth.mesh.area_vector(triangle).length()
 }
 
-// A hinge that closes right up and opens on the other side seems to have swung by over half a turn.
-// For folds of 2 tan(angle / 2), half a turn is where their product is -4.
-fn stays_open(fold_before: F64, fold_after: F64) -> Bool { fold_before * fold_after > -4.0 }
+// A hinge may neither close on the way, nor swing by half a turn at once. For folds of
+// 2 tan(angle / 2), half a turn is where their product is -4.
+fn folds_gradually(hinge: Hinge, before: Shape, after: Shape) -> Bool {
+  hinge.fold(before) * hinge.fold(after) > -4.0
+    and closing.stays_open(hinge.arms(before), hinge.arms(after))
+}
 
 pub spec fn inverts_nothing(cloth: Cloth, before: Shape, after: Shape) -> Bool {
   (every triangle in 0..cloth.mesh.triangles.size {
     flat_area = cloth.mesh.area_vector(triangle).length()
     sweep_of(cloth, before, after, triangle).stays_above(1e-3 * flat_area)
-  }) and every hinge in cloth.hinges { stays_open(hinge.fold(before), hinge.fold(after)) }
+  }) and every hinge in cloth.hinges { folds_gradually(hinge, before, after) }
 }
 
 // Returns a triangle that the step would invert. Each test is one that a NaN fails.
@@ -45,7 +50,7 @@ pub fn find(cloth: Cloth, before: Shape, after: Shape) -> Size? {
   }
 
   for hinge in cloth.hinges {
-    if not stays_open(hinge.fold(before), hinge.fold(after)) { return hinge.triangle }
+    if not folds_gradually(hinge, before, after) { return hinge.triangle }
   }
 
   none

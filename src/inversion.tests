@@ -57,6 +57,25 @@ test "a triangle may fold back against its neighbor, but not through it" {
   expect find(cloth, folded(-140.0), folded(-220.0)) is not none
 }
 
+fn shifted(shape: Shape, centimeters: [[F64; 3]]) -> List<Vector> {
+  List.filled_by(shape.size, point => {
+    [x, y, z] = centimeters[point]
+    shape[point] + vector(x, y, z) * 0.01
+  })
+}
+
+test "finds a fold through a neighbor that the ends of the step don't show" {
+  cloth = pinned(grid(1, 1), "1-3")
+
+  // The fold goes from 90° through 180° to 274°, which looks like a swing through flat to -86°.
+  swing = [[5.0, 8.0, 1.0], [-8.0, -1.0, -4.0], [7.0, 1.0, -10.0], [-7.0, -10.0, -9.0]]
+  expect find(cloth, folded(90.0), shifted(folded(90.0), swing)) is not none
+
+  // The fold goes from 170° to 185°, and back to 175°.
+  dip = [[-2.0, -5.0, 9.0], [-8.0, 1.0, 0.0], [-6.0, -2.0, -2.0], [-2.0, 1.0, 2.0]]
+  expect find(cloth, folded(170.0), shifted(folded(170.0), dip)) is not none
+}
+
 test "no moment of an allowed step has an inverted triangle" (seed: u16) {
   cloth = pinned(grid(1, 1), "1-3")
   after = noise(4, seed, 0.15)
