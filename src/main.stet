@@ -39,12 +39,47 @@ table Output | file: Str {
   summary    | "summary.txt"
 }
 
+fn Output.path(self, folder: Path) -> Path { "{folder}/{@file}" }
+
+// Only `save` writes or removes a file.
+claim never uses files except [files.read, io.make_folders, save]
+
+// The solver is only ever given the cloth and the limits that the command line asks for.
+claim before solver.solve(cloth, limits) {
+  any cli.read<Options>(_, _, _, _, _) returned options {
+    is_as_given(cloth, options)
+      and identical(limits.tolerance, options.tolerance)
+      and limits.max_steps == options.max_steps
+  }
+}
+
 fn complain(exit_code: u8, message: Str) -> u8 {
   io.print_error("drape: {message}")
   exit_code
 }
 
+// Whether a cloth is the one that the options describe, with the mesh that was read from their
+// file.
+spec fn is_as_given(cloth: Cloth, options: Options) -> Bool {
+  fabric = Fabric {
+    density: options.weight / 1000.0,
+    stretch: options.stretch,
+    bending: options.bending / 1_000_000.0,
+  }
+
+  any io.read(path, _) returned file {
+    path == options.mesh.path()
+      and obj.parse(file) returns mesh
+      and pattern.check(mesh) returns flat
+      and pins.parse(options.pins, mesh.points.size) returns is_pinned
+      and Cloth(flat, is_pinned, fabric) returns given
+      and identical(cloth, given)
+  }
+}
+
 fn read_cloth(options: Options) -> Cloth {
+  claim if succeeds { is_as_given(result, options) }
+
   flat = pattern.check(obj.parse(io.read(options.mesh.path())))
   fabric = Fabric {
     density: options.weight / 1e3,
@@ -55,29 +90,61 @@ fn read_cloth(options: Options) -> Cloth {
   Cloth(flat, pins.parse(options.pins, flat.mesh.points.size), fabric)
 }
 
+spec fn has_written(file: Path, text: Str) -> Bool {
+  any io.save(path, contents, _) returned _ { path == file and contents == text.bytes }
+}
+
+// Whether each of a run's four files has been saved, and no other.
+spec fn has_saved(folder: Path, drape: Drape) -> Bool {
+  has_written(Output.shape.path(folder), report.shape(drape))
+    and has_written(Output.pulls.path(folder), report.pulls(drape))
+    and has_written(Output.history.path(folder), report.history(drape))
+    and has_written(Output.summary.path(folder), report.summary(drape))
+    and io.save.calls.size == 4
+}
+
 // The old summary goes first and the new one comes last, so a summary never vouches for the files
 // of another run, even after a crash. The lock keeps two runs from mixing their files.
 fn save(folder: Path, drape: Drape) {
+  claim if succeeds { has_saved(folder, drape) }
+
   _lock = io.lock("{folder}/")
-  io.remove("{folder}/{Output.summary.file}")
-  io.save("{folder}/{Output.shape.file}", report.shape(drape))
-  io.save("{folder}/{Output.pulls.file}", report.pulls(drape))
-  io.save("{folder}/{Output.history.file}", report.history(drape))
-  io.save("{folder}/{Output.summary.file}", report.summary(drape))
+  io.remove(Output.summary.path(folder))
+  io.save(Output.shape.path(folder), report.shape(drape))
+  io.save(Output.pulls.path(folder), report.pulls(drape))
+  io.save(Output.history.path(folder), report.history(drape))
+  io.save(Output.summary.path(folder), report.summary(drape))
 }
 
 // Makes the folder before the run, so that a mistake in its name doesn't waste the run. Returns
 // false if a result would replace the mesh.
 fn prepare_folder(folder: Path, mesh: Path) -> Bool {
   io.make_folders(folder)
-  not Output.all.any(output => io.is_same_file("{folder}/{output.file}", mesh))
+  not Output.all.any(output => io.is_same_file(output.path(folder), mesh))
+}
+
+// Whether there was just one run, which ended in this way and was saved where the user asked.
+spec fn has_finished(options: Options, is_settled: Bool) -> Bool {
+  solver.solve.calls.size == 1 and any solver.solve(_, _) returned drape {
+    (drape.ending is :settled) == is_settled
+      and is_as_given(drape.descent.cloth, options)
+      and identical(drape.tolerance, options.tolerance)
+      and has_saved(options.out.path(), drape)
+  }
 }
 
 fn run(options: Options) -> u8 {
-  // Only a run that settles, and is saved, exits with 0.
-  claim if result == 0 {
-    (solver.solve returned Drape { ending: :settled, .. }) and (save returned _)
+  claim if result == 0 or result == 1 { has_finished(options, result == 0) }
+
+  // What's printed is the summary of a run that has been saved.
+  claim before Console.print(text) {
+    any solver.solve(_, _) returned drape {
+      has_saved(options.out.path(), drape) and text == report.summary(drape).trim_end()
+    }
   }
+
+  // A refusal leaves any earlier results alone.
+  claim if result == 2 { save never called }
 
   pinned = read_cloth(options) catch e {
     message = match e {
@@ -112,6 +179,12 @@ fn run(options: Options) -> u8 {
 }
 
 fn main() -> u8 {
+  // Apart from `--help`, it only exits with 0 if the run that was asked for settled and was saved.
+  claim if result == 0 {
+    cli.report returned 0
+      or any cli.read<Options>(_, _, _, _, _) returned options { has_finished(options, true) }
+  }
+
   options = cli.read<Options>("drape") catch e { return cli.report(e) }
   run(options)
 }
