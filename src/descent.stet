@@ -20,6 +20,12 @@ pub type Descent {
     if @cloth.is_pinned[point] { @shape[point] == Vector.zero() }
   }
 
+  // The shape only changes by a step that inverts nothing.
+  claim every method {
+    identical(@cloth, old @cloth)
+      and (identical(@shape, old @shape) or inversion.inverts_nothing(@cloth, old @shape, @shape))
+  }
+
 pub type Verdict = accepted | energy_rises | inverts(triangle: Size)
 
 pub fn Descent.new(take cloth: Cloth) -> Descent {

@@ -34,6 +34,8 @@ fn brief(value: F64) -> Text {
 }
 
 pub fn summary(drape: Drape) -> Text {
+  claim result.starts_with("settled") == (drape.ending is :settled)
+
   cloth = drape.descent.cloth
   forces = cloth.forces(drape.descent.shape)
   worst = cloth.free_points().map(point => cloth.imbalance(forces, point)).max() else 0.0
@@ -48,10 +50,27 @@ pub fn summary(drape: Drape) -> Text {
     """
 }
 
+fn draped_mesh(drape: Drape) -> Mesh {
+  spec flat = drape.descent.cloth.mesh
+  claim result.triangles == flat.triangles and result.points.size == flat.points.size
+
+  // A pin is saved exactly where it was given.
+  claim every point, place in flat.points {
+    if drape.descent.cloth.is_pinned.get(point) == true and place.is_finite() {
+      result.points[point] == place
+    }
+  }
+
+  mesh = drape.descent.cloth.mesh
+  points = List.filled_by(mesh.points.size, at => mesh.points[at] + drape.descent.shape[at])
+  Mesh { ..mesh, points }
+}
+
 pub fn shape(drape: Drape) -> Text {
-  flat = drape.descent.cloth.mesh
-  points = List.filled_by(flat.points.size, at => flat.points[at] + drape.descent.shape[at])
-  "# {headline(drape)}\n" + obj.format(Mesh { ..flat, points })
+  claim result.starts_with("# settled") == (drape.ending is :settled)
+  claim result.ends_with(obj.format(draped_mesh(drape)))
+
+  "# {headline(drape)}\n" + obj.format(draped_mesh(drape))
 }
 
 // The force that the cloth puts on each pin.
