@@ -35,6 +35,21 @@ test "a strip that's rolled up has the energy of its bending stiffness" {
   expect (energy.bending / (0.5 * cotton.bending / (radius * radius) * area)).is_near(1.0, 0.01)
 }
 
+test "a triangle that's shrunk has the energy that README.md gives for pushing and squashing" {
+  corners = [vector(0.0, 0.0, 0.0), vector(0.3, 0.0, 0.0), vector(0.0, 0.4, 0.0)]
+  cloth = pinned(Mesh { points: copy corners[..], triangles: [[0, 1, 2]] }, "1-3", jelly)
+  scale = each(0.9, 0.7, 0.3)
+  (strain, kept) = (scale - 1.0, scale * scale)
+  pushing = [0.3, 0.4, 0.5].sum(length => {
+    slack = min(jelly.stretch, 50.0 * math.pi * math.pi * jelly.bending / (length * length))
+    slack * strain.powi(2) / 2.0 + jelly.stretch * strain.powi(4) / 4.0
+  })
+
+  squashing = jelly.stretch * max(0.5 - kept, 0.0).powi(4) / kept
+  energy = cloth.energy(shape_by(cloth, p => p * scale))
+  expect energy.stretch.is_near(0.06 * (pushing + squashing), 1e-14)
+}
+
 fn nudged(shape: Shape, nudge: [Vector], amount: F64) -> List<Vector> {
   List.filled_by(shape.size, point => shape[point] + nudge[point] * amount)
 }

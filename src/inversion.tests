@@ -1,5 +1,5 @@
 import ./geometry { Vector, vector }
-import ./swatches { grid, noise, pinned, tilted }
+import ./swatches { beside, grid, noise, pinned, tilted }
 
 // One square, whose second triangle is folded about the diagonal by this angle.
 fn folded(degrees: F64) -> List<Vector> {
@@ -74,6 +74,12 @@ test "finds a fold through a neighbor that the ends of the step don't show" {
   // The fold goes from 170° to 185°, and back to 175°.
   dip = [[-2.0, -5.0, 9.0], [-8.0, 1.0, 0.0], [-6.0, -2.0, -2.0], [-2.0, 1.0, 2.0]]
   expect find(cloth, folded(170.0), shifted(folded(170.0), dip)) is not none
+}
+
+test "names a triangle of the hinge that would close" {
+  mesh = beside(grid(1, 1), grid(1, 1))
+  cloth = pinned(mesh, "1-3,5-7")
+  expect find(cloth, folded(0.0) + folded(175.0), folded(0.0) + folded(185.0)) is some(2 | 3)
 }
 
 test "no moment of an allowed step has an inverted triangle" (seed: u16) {

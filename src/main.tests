@@ -26,7 +26,7 @@ test "saves the shape, the pulls and the history of a run that settles" with sce
   with_mesh(square, () => {
     run = run_command(usual)
     expect run.exit_code == 0 and run.stderr == "" and saved(:summary) == run.stdout
-    expect run.stdout.starts_with("settled after ")
+    expect run.stdout.starts_with("settled after ") and run.stdout.ends_with("(tolerance 0.0001)\n")
     expect run.stdout.contains("cloth: 0.01471 N\ndownward pull on the pins: 0.01471 N\n")
 
     shape = saved(:shape) else ""
@@ -100,6 +100,17 @@ test "identifies each piece that has too few pins" with scenarios {
   })
 }
 
+test "identifies pieces whose points and triangles are mixed up in the file" with scenarios {
+  points = "v 0 0 0\nv 5 0 0\nv 1 0 0\nv 6 0 0\nv 2 0 0\nv 5 1 0\nv 1 1 0\n"
+  with_mesh(points + "f 1 3 7\nf 2 4 6\nf 3 5 7\n", () => {
+    expect_refusal(usual.replace("1-3", "1-5"), """
+      too few pins: each piece needs three that aren't in one line
+        piece 1 has all its pins in one line, so it could spin about that line (triangles 1,3; points 1,3,5,7)
+        piece 2 has only two pins, so it could spin about the line between them (triangles 2; points 2,4,6)
+      """)
+  })
+}
+
 test "refuses figures that no fabric has" with scenarios {
   with_mesh(square, () => {
     for wrong in ["0", "-1", "nan", "inf"] {
@@ -109,6 +120,7 @@ test "refuses figures that no fabric has" with scenarios {
       expect run_command("{usual} --tolerance {wrong}").exit_code == 2
     }
 
+    expect run_command("{usual} --tolerance 1").exit_code == 2
     expect_refusal(
       usual.replace("150", "1e-320"),
       "the fabric's figures are too large or too small to compute with",
@@ -135,11 +147,12 @@ test "gives the strength of a pull that's very large or very small" with scenari
 
 test "doesn't replace the mesh, or hide that it couldn't save" with scenarios {
   with_mesh(square, () => {
-    write_file("drape.obj", square)
-    expect_refusal("drape.obj --pins 1-3 {cotton} --out .", "the results would replace the mesh")
-    expect read_file("drape.obj") == square
+    name: Text = each("drape.obj", "pins.csv", "energy.csv", "summary.txt")
+    write_file(name, square)
+    expect_refusal("{name} --pins 1-3 {cotton} --out .", "the results would replace the mesh")
+    expect read_file(name) == square
 
-    run = run_command("in.obj --pins 1-3 {cotton} --out drape.obj")
+    run = run_command("in.obj --pins 1-3 {cotton} --out {name}")
     expect run.exit_code == 3 and run.stdout == "" and run.stderr.contains("can't save")
   })
 }

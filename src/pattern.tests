@@ -77,3 +77,16 @@ test "a triangle has collapsed if its height is at most 1/10,000 of its longest 
   mesh = Mesh { points: copy points[..], triangles: [each([0, 1, 2], [1, 2, 0], [2, 0, 1])] }
   if is_whole { expect check(mesh) succeeds } else { expect check(mesh) fails :collapsed(0) }
 }
+
+test "refuses a size just beyond what a float can measure, and accepts one just within it" {
+  expect check(grid(1, 1, each(1e69, 1e-69))) succeeds
+  expect check(grid(1, 1, each(1e71, 1e-71))) fails :out_of_range(0)
+}
+
+test "a message counts points and triangles from 1" {
+  expect Flaw.loose_point(4).message() == "point 5 isn't part of any triangle"
+  expect Flaw.out_of_range(0).message() == "triangle 1 is too large or too small to compute with"
+  expect Flaw.collapsed(0).message() == "triangle 1 is inverted: it has collapsed"
+  expect Flaw.not_flat(2).message() == "the piece that has triangle 3 isn't flat"
+  expect Flaw.overlap(1, 2).message() == "triangles 2 and 3 overlap"
+}

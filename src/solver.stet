@@ -95,6 +95,11 @@ fn Search.topple(edit self, edit descent: Descent, motion: [Vector], forces: [Ve
 pub fn solve(take cloth: Cloth, limits: Limits) -> Drape {
   claim identical(result.descent.cloth, old cloth) and identical(result.tolerance, limits.tolerance)
 
+  // A shape that's balanced is only called settled once it has passed the test for toppling.
+  claim if result.ending is :settled {
+    any stability.assess(tested, _, _) returned :stable { identical(tested, result.descent) }
+  }
+
   var search = Search(cloth), descent = Descent(cloth), rounds = 0, idle_rounds = 0
   fronts = dissection.plan(cloth.stiffness(descent.shape), cloth.mesh.points, cloth.free_points())
   tolerance = limits.tolerance
