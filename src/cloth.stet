@@ -180,8 +180,6 @@ pub fn Cloth.total_pull(self, forces: [Vector]) -> Vector {
 
   var total = Vector.zero()
   for point, force in forces {
-    invariant identical(total, pull_on_first(@is_pinned, forces, point))
-
     if @is_pinned[point] { total += force }
   }
 

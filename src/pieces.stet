@@ -168,9 +168,6 @@ fn spread(triangles: [Triangle], links: Links, start: Size, edit is_found: [Bool
 
     member = members[done]
     for k, next in links[member] {
-      invariant done < members.size and members[done] == member and members[0] == start
-      invariant are_newly_found(members, old is_found, is_found)
-      invariant every at in 0..done { are_all_found(links[members[at]], is_found) }
       invariant are_all_found(links[member][..k], is_found) and holds_together(triangles, members)
 
       if not is_found[next] {

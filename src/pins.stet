@@ -117,7 +117,6 @@ fn find_weakness(mesh: Mesh, piece: Piece, is_pinned: [Bool]) -> Weakness? {
   first = pins[0]
   farthest = pins.max_by(pin => distance(mesh, first, pin)) else panic("there are three pins")
   prove pins == pins_of(piece, is_pinned)
-  prove pins.has(farthest)
   prove spans(mesh, pins, first, farthest)
   extent = mesh.extent(piece.points)
   for pin in pins {
@@ -147,8 +146,6 @@ pub proof fn nothing_can_fall(flat: Pattern, is_pinned: [Bool], part: List<Size>
     a < b < c
       and [a, b, c].all(point => is_a_pin(is_pinned, point) and is_a_corner(flat.mesh, part, point))
   }
-
-  prove pieces.is_in_any(flat.pieces, part[0])
 
   if flat.pieces.first_where(piece => piece.triangles.has(part[0])) is some(piece) {
     prove pieces.is_a_piece(flat.mesh.triangles, piece)

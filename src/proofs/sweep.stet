@@ -15,7 +15,6 @@ proof fn normal_is_short(sweep: Sweep) {
   claim is_within(sweep.normal(), 1.001)
 
   face = area_vector(sweep.before.first, sweep.before.second)
-  prove is_within(face, 1e3)
   unit_is_short(face)
 }
 
@@ -33,7 +32,7 @@ proof fn area_follows_parabola(sweep: Sweep, normal: Vector, moment: F64) {
   claim (sweep.after.area_facing(normal) - sweep.areas(normal).at(1.0)).abs() <= 2e-11
 }
 
-// Each case writes the height above `least` as a sum of terms that can't be negative.
+// In each case, the height above `least` is a sum of terms that can't be negative.
 proof fn lowest_at_an_end(p: Parabola, least: F64, moment: F64) {
   require p.is_bounded(), least.abs() <= 401.0, 0.0 <= moment <= 1.0
   require p.dip() is none, p.start >= least, p.at(1.0) >= least
@@ -42,16 +41,16 @@ proof fn lowest_at_an_end(p: Parabola, least: F64, moment: F64) {
 
   rest = 1.0 - moment
   if p.curve <= 0.0 {
+    // It bulges above the straight line between its ends.
     (early, late) = (rest * (p.start - least), moment * (p.at(1.0) - least))
     bulge = -p.curve * moment * rest
     prove early >= 0.0 and late >= 0.0 and bulge >= 0.0
-    prove (p.at(moment) - least - (early + late + bulge)).abs() <= 2e-11
   } else if p.slope >= 0.0 {
+    // It rises all the way from the start.
     prove p.slope * moment >= 0.0 and p.curve * moment * moment >= 0.0
   } else {
-    (fall, bend) = (rest * (-p.slope - 2.0 * p.curve), p.curve * rest * rest)
-    prove fall >= 0.0 and bend >= 0.0
-    prove (p.at(moment) - (p.at(1.0) + fall + bend)).abs() <= 2e-11
+    // It falls all the way to the end.
+    prove rest * (-p.slope - 2.0 * p.curve) >= 0.0 and p.curve * rest * rest >= 0.0
   }
 }
 
@@ -67,10 +66,7 @@ proof fn lowest_at_the_dip(p: Parabola, least: F64, moment: F64) {
     bottom = p.start - p.slope * p.slope / (4.0 * p.curve)
     rise = p.curve * ((moment - lowest) * (moment - lowest))
     prove 0.0 <= lowest <= 1.001
-    prove (p.slope * p.slope / (4.0 * p.curve) - p.curve * lowest * lowest).abs() <= 3e-12
-    prove (p.slope + 2.0 * p.curve * lowest).abs() <= 2e-12
     prove 0.0 <= rise <= 2000.0
-    prove least <= bottom <= 2000.0
     prove (p.at(moment) - (bottom + rise)).abs() <= 2e-11
   }
 }
