@@ -58,8 +58,7 @@ fn complain(exit_code: u8, message: Str) -> u8 {
   exit_code
 }
 
-// Whether a cloth is the one that the options describe, with the mesh that was read from their
-// file.
+// Whether a cloth is the one that the options and their mesh file describe.
 spec fn is_as_given(cloth: Cloth, options: Options) -> Bool {
   fabric = Fabric {
     density: options.weight / 1000.0,
@@ -143,7 +142,6 @@ fn run(options: Options) -> u8 {
     }
   }
 
-  // A refusal leaves any earlier results alone.
   claim if result == 2 { save never called }
 
   pinned = read_cloth(options) catch e {
@@ -179,11 +177,17 @@ fn run(options: Options) -> u8 {
 }
 
 fn main() -> u8 {
-  // Apart from `--help`, it only exits with 0 if the run that was asked for settled and was saved.
-  claim if result == 0 {
-    cli.report returned 0
-      or any cli.read<Options>(_, _, _, _, _) returned options { has_finished(options, true) }
+  // Unless it stops at the options, as for `--help`, it only exits with 0 if the run that was asked
+  // for settled and was saved, and with 1 if that was saved but didn't settle.
+  claim if result == 0 or result == 1 {
+    (any cli.report(_) returned code { code == result })
+      or any cli.read<Options>(_, _, _, _, _) returned options {
+        has_finished(options, result == 0)
+      }
   }
+
+  // A refusal leaves any earlier results alone.
+  claim if result == 2 { save never called }
 
   options = cli.read<Options>("drape") catch e { return cli.report(e) }
   run(options)
