@@ -7,8 +7,8 @@
 - **Is cloth that meets at a single point one piece?** It could spin about that point, so it counts
   as two pieces, and each needs its own pins. A pin at the shared point counts for both.
 - **When has a triangle in space "turned inside out"?** Here, when one step turns its face by a
-  right angle or more, or folds it through a neighbor. Any amount of turning is fine if it's spread
-  over several steps.
+  right angle or more, or folds it through a neighbor, even for a moment as the points move in
+  straight lines. Any amount of turning is fine if it's spread over several steps.
 - **May the stretch energy be more than plain springs?** Springs alone kept a tablecloth up like
   foil, and let triangles flatten until a run stalled. So edges give way when pushed, and triangles
   resist being squashed (README.md, The model). The constants in those terms aren't measured.
