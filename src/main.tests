@@ -47,6 +47,13 @@ test "saves the shape, the pulls and the history of a run that settles" with sce
   })
 }
 
+test "a second --pins adds to the first" with scenarios {
+  with_mesh(square, () => {
+    expect run_command("in.obj --pins 4 --pins 1-3 {cotton} --out o").exit_code == 0
+    expect obj.parse(saved(:shape) else "") == obj.parse(square)
+  })
+}
+
 test "the pulls add up to the weight, however loose the tolerance" with scenarios {
   with_mesh(square.replace("0.1", "1"), () => {
     run = run_command("{usual} --tolerance 0.999")
