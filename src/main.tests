@@ -1,5 +1,6 @@
 // These tests run the real main on a simulated machine.
 import server/scenarios { CommandResult, check_concurrent, read_file, run_command, write_file }
+import ./swatches
 
 const square = "v 0 0 0\nv 0.1 0 0\nv 0 0.1 0\nv 0.1 0.1 0\nf 1 2 3\nf 2 4 3\n"
 const cotton = "--weight 150 --stretch 2000 --bending 10"
@@ -51,6 +52,26 @@ test "a second --pins adds to the first" with scenarios {
   with_mesh(square, () => {
     expect run_command("in.obj --pins 4 --pins 1-3 {cotton} --out o").exit_code == 0
     expect obj.parse(saved(:shape) else "") == obj.parse(square)
+  })
+}
+
+// One to three points of a sheet, and what comes before them on the command line.
+data Mention { first: Point, more: Extra, starts_option: Bool }
+type Point = Int where 1 <= it <= 14
+type Extra = Int where 0 <= it <= 2
+
+test "the pins are just the points that are named, however they're listed" (mentions: List<Mention>)
+    with scenarios {
+  var list = "--pins 1,2,5", named = Set.of([1, 2, 5])
+  for Mention { first, more, starts_option } in mentions {
+    list.add(if starts_option { " --pins " } else { "," })
+    list.add(if more == 0 { "{first}" } else { "{first}-{first + more}" })
+    for point in first..=first + more { named.add(point) }
+  }
+
+  with_mesh(obj.format(swatches.grid(3, 3)), () => {
+    expect run_command("in.obj {list} {cotton} --max-steps 1 --out o").stderr == ""
+    expect table_of(:pulls).map(row => row[0]) == named.keys().sorted().map(point => F64(point))
   })
 }
 
