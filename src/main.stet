@@ -11,10 +11,13 @@ import ./solver { Drape, Limits }
 type Positive = F64 where it > 0.0, "must be above 0"
 type Fraction = F64 where 0.0 < it < 1.0, "must be between 0 and 1"
 
+// What followed each `--pins`. A field that's just a Text would keep only the last.
+type PinLists = List<Text> where it.size > 0
+
 // Computes how pinned cloth hangs.
 data Options {
   mesh: cli.File,              // the flat cloth, as an OBJ file of triangles, in meters with z up
-  pins: Text,                  // the points that stay in place, counted from 1, as in 1,5,9-12
+  pins: PinLists,              // the points that stay in place, counted from 1, as in 1,5,9-12
   weight: Positive,            // the fabric's weight, in grams per square meter
   stretch: Positive,           // its stretch stiffness, in newtons per meter
   bending: Positive,           // its bending stiffness, in micronewton meters
@@ -70,7 +73,7 @@ spec fn is_as_given(cloth: Cloth, options: Options) -> Bool {
     path == options.mesh.path()
       and obj.parse(file) returns mesh
       and pattern.check(mesh) returns flat
-      and pins.parse(options.pins, mesh.points.size) returns is_pinned
+      and pins.parse(options.pins.join(","), mesh.points.size) returns is_pinned
       and Cloth(flat, is_pinned, fabric) returns given
       and identical(cloth, given)
   }
@@ -86,7 +89,7 @@ fn read_cloth(options: Options) -> Cloth {
     bending: options.bending / 1e6,
   }
 
-  Cloth(flat, pins.parse(options.pins, flat.mesh.points.size), fabric)
+  Cloth(flat, pins.parse(options.pins.join(","), flat.mesh.points.size), fabric)
 }
 
 spec fn has_written(file: Path, text: Str) -> Bool {
