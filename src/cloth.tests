@@ -1,4 +1,4 @@
-import ./swatches { cotton, grid, jelly, noise, pinned, uneven_grid }
+import ./swatches { cotton, grid, jelly, moved, noise, pinned, tilted, uneven_grid }
 
 // Returns the shape that puts each point of the pattern where `place` says.
 fn shape_by(cloth: Cloth, place: fn(Vector) -> Vector) -> List<Vector> {
@@ -12,6 +12,15 @@ test "lowering and turning the cloth changes only its height energy" {
   // It has 0.04 m^2 of cloth, whose middle has dropped 0.1 m.
   expect energy.gravity.is_near(-0.04 * 0.15 * 9.80665 * 0.1, 1e-15)
   expect energy.stretch < 1e-25 and energy.bending < 1e-25
+}
+
+// Modeling programs write six decimals, which leaves a sloping sheet up to 0.0005 mm out of plane.
+test "rounded coordinates don't add to the pulls on the pins" {
+  sheet = moved(tilted(grid(8, 8, 0.0025), 37.3), p => p.map(x => x.round_to(6)))
+  cloth = pinned(sheet, "1-81", Fabric { density: 0.3, stretch: 20_000.0, bending: 2e-4 })
+  for point, pull in cloth.forces(cloth.flat_shape()) {
+    expect (pull.length() / cloth.weights[point]).is_near(1.0, 1e-4)
+  }
 }
 
 test "a sheet that's stretched evenly has the energy of its stretch stiffness" {
