@@ -1,4 +1,4 @@
-import ./swatches { cotton, grid, jelly, moved, noise, pinned, tilted, uneven_grid }
+import ./swatches { bumpy, cotton, grid, jelly, moved, noise, pinned, tilted, uneven_grid }
 
 // Returns the shape that puts each point of the pattern where `place` says.
 fn shape_by(cloth: Cloth, place: fn(Vector) -> Vector) -> List<Vector> {
@@ -21,6 +21,16 @@ test "rounded coordinates don't add to the pulls on the pins" {
   for point, pull in cloth.forces(cloth.flat_shape()) {
     expect (pull.length() / cloth.weights[point]).is_near(1.0, 1e-4)
   }
+}
+
+test "any pattern that's accepted has no energy as it lies, and no force but its weight" (
+  seed: u16,
+) {
+  sheet = tilted(bumpy(uneven_grid(3, 3, seed), Int(seed) + 1), F64(seed % 360))
+  cloth = pinned(sheet, "1,2,5", each(cotton, jelly))
+  shape = cloth.flat_shape()
+  expect cloth.energy(shape) == Energy { total: 0.0, gravity: 0.0, stretch: 0.0, bending: 0.0 }
+  expect cloth.forces(shape) == cloth.weights.map(weight => vector(0.0, 0.0, -weight))
 }
 
 test "a sheet that's stretched evenly has the energy of its stretch stiffness" {

@@ -72,3 +72,14 @@ pub fn uneven_grid(columns: Size, rows: Size, seed: Int) -> Mesh {
 
   mesh
 }
+
+// Moves a level sheet's points up and down, by nearly as much as a flat pattern's may be.
+pub fn bumpy(mesh: Mesh, seed: Int) -> Mesh {
+  size = mesh.extent(List.filled_by(mesh.points.size, point => Size(point)))
+  var rough = copy mesh
+  for point, nudge in noise(mesh.points.size, seed, 2e-5 * size) {
+    rough.points[point].z += nudge.z
+  }
+
+  rough
+}
