@@ -1,6 +1,6 @@
 // A pinned pattern of some fabric, with its energy and forces in any shape.
 import math
-import ./folding { Hinge }
+import ./folding { Arms, Hinge }
 import ./geometry { Shape, Vector, vector }
 import ./mesh { Mesh, Side }
 import ./pattern { Pattern }
@@ -91,9 +91,16 @@ pub fn Cloth.new(flat: Pattern, take is_pinned: List<Bool>, fabric: Fabric) -> C
     })
 
     if sides is [left, right] {
+      arms = Arms {
+        edge,
+        left: mesh.points[left.apex] - origin,
+        right: mesh.points[right.apex] - origin,
+      }
+
       hinges.push(Hinge {
         points: [from, to, left.apex, right.apex],
-        flat: [edge, mesh.points[left.apex] - origin, mesh.points[right.apex] - origin],
+        flat: arms,
+        flat_fold: arms.fold(),
         stiffness: fabric.bending / scale,
         triangle: right.triangle,
       })

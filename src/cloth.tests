@@ -82,8 +82,13 @@ fn crumpled(cloth: Cloth, seed: Int, scale: F64) -> List<Vector> {
   nudged(shape_by(cloth, point => point * scale), noise(9, seed, 0.02), scale)
 }
 
+fn uneven_swatch(seed: Int, is_bumpy: Bool) -> Cloth {
+  sheet = uneven_grid(2, 2, seed)
+  pinned(if is_bumpy { bumpy(sheet, seed + 3) } else { sheet }, "1,3,7", jelly)
+}
+
 test "the forces are the slope of the energy" (seed: u16) {
-  cloth = pinned(uneven_grid(2, 2, seed), "1,3,7", jelly)
+  cloth = uneven_swatch(seed, is_bumpy: each(false, true))
   shape = crumpled(cloth, Int(seed) + 1, each(1.0, 0.6))
   for point, motion in noise(9, Int(seed) + 2, 1e-7) {
     var nudge = cloth.flat_shape(), force = Vector.zero()
@@ -99,7 +104,7 @@ test "the forces are the slope of the energy" (seed: u16) {
 }
 
 test "the stiffness is the slope of the forces" (seed: u16) {
-  cloth = pinned(uneven_grid(2, 2, seed), "1,3,7", jelly)
+  cloth = uneven_swatch(seed, is_bumpy: each(false, true))
   (shape, nudge) = (crumpled(cloth, Int(seed) + 1, each(1.0, 0.6)), noise(9, Int(seed) + 2, 1e-7))
   (behind, ahead) = (nudged(shape, nudge, -1.0), nudged(shape, nudge, 1.0))
   var changes = cloth.flat_shape()

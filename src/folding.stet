@@ -1,4 +1,5 @@
-// Each edge between two triangles is a hinge, whose energy is stiffness * fold^2 / 2.
+// Each edge between two triangles is a hinge, whose energy is stiffness * bend^2 / 2. The bend is
+// how much its fold has changed from the pattern's.
 //
 // The fold is 2 tan(angle / 2). That's close to the angle while it's small, but grows without limit
 // as the triangles close up, which keeps one from being pressed through the other.
@@ -7,7 +8,8 @@ import ./sparse { Matrix }
 
 pub data Hinge {
   points: [Size; 4],  // the edge's two ends, and then each triangle's apex
-  flat: [Vector; 3],  // from the first of those to the others, in the flat pattern
+  flat: Arms,         // in the flat pattern
+  flat_fold: F64,     // the fold that rounded coordinates leave in the pattern
   stiffness: F64,     // N m
   triangle: Size,     // one of the two, to name in messages
 }
@@ -34,19 +36,21 @@ pub data Arms { edge: Vector, left: Vector, right: Vector }
 pub fn Hinge.arms(self, shape: Shape) -> Arms {
   origin = shape[@points[0]]
   Arms {
-    edge: @flat[0] + (shape[@points[1]] - origin),
-    left: @flat[1] + (shape[@points[2]] - origin),
-    right: @flat[2] + (shape[@points[3]] - origin),
+    edge: @flat.edge + (shape[@points[1]] - origin),
+    left: @flat.left + (shape[@points[2]] - origin),
+    right: @flat.right + (shape[@points[3]] - origin),
   }
 }
 
 // A hinge in one shape.
 data Pose { edge: Vector, left: Wing, right: Wing }
 
-fn Hinge.pose(self, shape: Shape) -> Pose {
-  Arms { edge, left, right } = @arms(shape)
+fn Pose.new(arms: Arms) -> Pose {
+  Arms { edge, left, right } = arms
   Pose { edge, left: Wing(edge, left), right: Wing(edge, right) }
 }
+
+fn Hinge.pose(self, shape: Shape) -> Pose { Pose(@arms(shape)) }
 
 // This is 2 sin / (1 + cos), in a form that stays accurate as the hinge closes.
 fn Pose.fold(self) -> F64 {
@@ -86,15 +90,19 @@ fn Pose.angle_hessian(self, j: Size, k: Size) -> Block {
     - @left.turn_hessian(axis, (left_j, left_k), (swings[j], swings[k]))
 }
 
+pub fn Arms.fold(self) -> F64 { Pose(self).fold() }
+
 pub fn Hinge.fold(self, shape: Shape) -> F64 { @pose(shape).fold() }
 
 pub fn Hinge.energy(self, shape: Shape) -> F64 {
-  fold = @fold(shape)
-  0.5 * @stiffness * fold * fold
+  bend = @fold(shape) - @flat_fold
+  0.5 * @stiffness * bend * bend
 }
 
 // The derivative of the energy by the angle.
-fn Hinge.moment(self, fold: F64) -> F64 { @stiffness * fold * (1.0 + 0.25 * fold * fold) }
+fn Hinge.moment(self, fold: F64) -> F64 {
+  @stiffness * (fold - @flat_fold) * (1.0 + 0.25 * fold * fold)
+}
 
 pub fn Hinge.add_forces(self, shape: Shape, edit forces: [Vector]) {
   pose = @pose(shape)
@@ -105,7 +113,8 @@ pub fn Hinge.add_forces(self, shape: Shape, edit forces: [Vector]) {
 pub fn Hinge.add_stiffness(self, shape: Shape, edit matrix: Matrix) {
   pose = @pose(shape)
   fold = pose.fold()
-  moment_slope = @stiffness * (1.0 + 0.25 * fold * fold) * (1.0 + 0.75 * fold * fold)
+  moment_slope =
+    @stiffness * (1.0 + 0.25 * fold * fold) * (1.0 + (0.75 * fold - 0.5 * @flat_fold) * fold)
   for j in 0..4 {
     for k in 0..=j {
       block = outer(pose.angle_gradient(j), pose.angle_gradient(k)) * moment_slope
