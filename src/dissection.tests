@@ -30,3 +30,17 @@ test "a sloping stack of plies is no more work than each by itself" {
   stack = List.filled_by(12, layer => moved(ply, p => p + vector(0.0, 0.0, 0.001 * F64(layer))))
   expect work(plan_for(stack)) <= 12 * work(plan_for([ply]))
 }
+
+type Cells = Int where 1 <= it <= 8
+data Placing { columns: Cells, rows: Cells, turns: (u8, u8), centimeters_along: u8 }
+
+test "pieces are no more work together than by themselves, wherever they lie" (
+  placings: List<Placing>,
+) {
+  sheets = placings.map(placing => {
+    sheet = skewed(grid(placing.columns, placing.rows), F64(placing.turns.0), F64(placing.turns.1))
+    moved(sheet, p => p + vector(0.01 * F64(placing.centimeters_along), 0.0, 0.0))
+  })
+
+  expect work(plan_for(sheets)) <= sheets.sum(sheet => work(plan_for([sheet])))
+}
