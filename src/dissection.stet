@@ -1,6 +1,7 @@
 // Plans the order in which to eliminate points from a sparse matrix, by nested dissection: a seam
 // of points cuts the cloth in two, each half is cut in the same way, and a seam comes after the
 // halves that it parts. That keeps the factor of the matrix sparse.
+import graph
 import ./geometry { Vector }
 import ./sparse { Matrix }
 
@@ -49,20 +50,43 @@ fn add_fronts(matrix: Matrix, positions: [Vector], points: [Size], edit fronts: 
   }
 
   cut = best_cut(matrix, positions, points)
+  add_seam(matrix, positions, cut.seam, cut.halves, edit fronts)
+}
+
+// Adds the fronts for the parts that a seam keeps apart, and then the seam's.
+fn add_seam(
+  matrix: Matrix,
+  positions: [Vector],
+  seam: [Size],
+  parts: [List<Size>],
+  edit fronts: List<Front>,
+) {
   var children = List<Size>()
-  for half in cut.halves {
-    add_fronts(matrix, positions, half, edit fronts)
+  for points in parts {
+    add_fronts(matrix, positions, points, edit fronts)
     children.push(fronts.size - 1)
   }
 
-  fronts.push(Front { points: cut.seam, own: cut.seam.size, children })
+  fronts.push(Front { points: copy seam, own: seam.size, children })
+}
+
+// Sorts points into groups that don't act on each other. Pieces may lie on top of one another, so a
+// cut by position wouldn't part them.
+fn unconnected_groups(matrix: Matrix, points: [Size]) -> List<List<Size>> {
+  var places = Map<Size, Size>()
+  for place, point in points { places[point] = place }
+  links = graph.Graph.of(points, (edges, point) => {
+    edges.add_all(matrix.rows[point].filter_map(entry => Int(try places.get(entry.column))))
+  })
+
+  links.connected_components().to_lists().map(group => group.map(place => points[place]))
 }
 
 // Plans to solve for the points in `unknowns`, in any matrix that has entries where this one does.
 // Each front comes after its children.
 pub fn plan(matrix: Matrix, positions: [Vector], unknowns: [Size]) -> List<Front> {
   var fronts = List<Front>()
-  add_fronts(matrix, positions, unknowns, edit fronts)
+  add_seam(matrix, positions, [], unconnected_groups(matrix, unknowns), edit fronts)
 
   // The points that are still to be eliminated, with their turns.
   var waiting = Map<Size, Size>()
