@@ -76,6 +76,14 @@ test "finds a fold through a neighbor that the ends of the step don't show" {
   expect find(cloth, folded(170.0), shifted(folded(170.0), dip)) is not none
 }
 
+test "a hinge may not swing by half a turn at once, even if it stays open" {
+  cloth = pinned(grid(1, 1), "1-3")
+
+  // The fold goes from 150° through flat to -102°, and neither triangle collapses.
+  swing = [[1.0, 8.0, -9.0], [-7.0, 2.0, -8.0], [5.0, -8.0, 7.0], [8.0, 3.0, 8.0]]
+  expect find(cloth, folded(150.0), shifted(folded(150.0), swing)) is not none
+}
+
 test "names a triangle of the hinge that would close" {
   mesh = beside(grid(1, 1), grid(1, 1))
   cloth = pinned(mesh, "1-3,5-7")

@@ -127,6 +127,21 @@ test "a run stalls if rounding keeps it from its tolerance" {
   expect drape.ending == :stalled(none)
 }
 
+// This cloth is so light that its energy rounds to zero, so each try is a step that doesn't lower
+// it.
+test "a run stalls after 60 tries that don't lower the energy" {
+  cloth = pinned(uneven_grid(2, 2, 1), "1,2,4", Fabric { ..cotton, density: 1e-200 })
+  drape = solve(cloth, Limits { ..usual, tolerance: 1e-30 })
+  expect drape.ending == :stalled(none) and drape.descent.steps() == 60
+}
+
+// Limp cloth that hardly stretches has over 60 failed tries on its long way down.
+test "tries that fail only make a stall if they're in a row" {
+  gauze = Fabric { density: 0.03, stretch: 1e5, bending: 1e-7 }
+  upright = pinned(moved(grid(4, 4), p => vector(p.x, 0.0, p.y)), "1,2,6", gauze)
+  expect solve(upright, Limits { ..usual, max_steps: 20_000 }).ending == :settled
+}
+
 test "a run stalls, and names the triangle, if the cloth is too weak to keep its triangles whole" {
   syrup = Fabric { ..cotton, stretch: 1e-30, bending: 1e-30 }
   upright = moved(grid(1, 1), p => vector(p.x, 0.0, p.y))
