@@ -10,10 +10,10 @@ pub fn BadPin.message(self) -> Text {
   "--pins: `{@word}` isn't a point from 1 to {@point_count}, or a range of them such as 1-3"
 }
 
-// Reads a list such as `1,5,9-12`, and returns whether each point is pinned.
-pub fn parse(list: Str, point_count: Size) -> List<Bool> {
+// Reads lists such as `1,5,9-12`, and returns whether each point is in any of them.
+pub fn parse(lists: [Text], point_count: Size) -> List<Bool> {
   var is_pinned = List.filled(point_count, false)
-  spaced = list.replace(",", " ")
+  spaced = lists.join(" ").replace(",", " ")
   for word in spaced.words() {
     (start, end) = word.cut('-')
     bad_pin = BadPin { word, point_count }

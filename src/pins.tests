@@ -4,17 +4,17 @@ import ./swatches { beside, grid, moved, tilted }
 
 // Returns the number and the weakness of each piece that's refused.
 fn weaknesses(mesh: Mesh, list: Str) -> List<(Size, Weakness)> {
-  (flat, is_pinned) = (pattern.check(mesh), parse(list, mesh.points.size))
+  (flat, is_pinned) = (pattern.check(mesh), parse([list], mesh.points.size))
   check(flat, is_pinned) catch e { return e.loose.map(loose => (loose.number, loose.weakness)) }
   []
 }
 
 test "reads points and ranges" {
-  expect parse("1, 3-4\n6,3", 6) == [true, false, true, true, false, true]
-  expect parse("", 1) == [false]
+  expect parse(["1, 3-4\n6,3"], 6) == [true, false, true, true, false, true]
+  expect parse([""], 1) == [false]
 
   wrong = each("0", "7", "-1", "3-2", "1-", "1-7", "1-2-3", "x", "1.0", "99999999999999999999")
-  expect parse("1,{wrong}", 6) fails BadPin { word, .. } and word == wrong
+  expect parse(["1,{wrong}"], 6) fails BadPin { word, .. } and word == wrong
 }
 
 test "a list of ranges reads back as the same points" (is_pinned: List<Bool>) {
@@ -23,7 +23,7 @@ test "a list of ranges reads back as the same points" (is_pinned: List<Bool>) {
     if is_pinned[point] { indexes.push(point) }
   }
 
-  expect parse(ranges(indexes), is_pinned.size) == is_pinned
+  expect parse([ranges(indexes)], is_pinned.size) == is_pinned
 }
 
 test "says what each piece lacks" {

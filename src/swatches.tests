@@ -52,7 +52,7 @@ pub const cotton = Fabric { density: 0.15, stretch: 2000.0, bending: 1e-5 }
 pub const jelly = Fabric { density: 5.0, stretch: 20.0, bending: 0.01 }
 
 pub fn pinned(mesh: Mesh, list: Str, fabric: Fabric = cotton) -> Cloth {
-  Cloth(pattern.check(mesh), pins.parse(list, mesh.points.size), fabric)
+  Cloth(pattern.check(mesh), pins.parse([list], mesh.points.size), fabric)
 }
 
 // Random vectors, whose coordinates are within `reach` of zero.
