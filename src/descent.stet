@@ -29,6 +29,9 @@ pub type Descent {
 pub type Verdict = accepted | energy_rises | inverts(triangle: Size)
 
 pub fn Descent.new(take cloth: Cloth) -> Descent {
+  // A run starts from the pattern as it lies, so every other shape is reached by checked steps.
+  claim result.history.size == 1 and every offset in result.shape { offset == Vector.zero() }
+
   shape = cloth.flat_shape()
   Descent { history: [cloth.energy(shape)], shape, cloth }
 }
