@@ -1,6 +1,11 @@
 # Notes
 
 ## Open questions
+- **Is it all right that taut cloth depends on the way that its mesh runs?** With 20 mm triangles, a
+  band can sag nearly twice as far as it should, with half the inward pull on its pins, and is still
+  called settled (README.md, The model). That comes of letting edges give way when they're pushed.
+  The alternative is to measure stretch across each triangle, in every direction. That hasn't been
+  tried: the spec says "stretching of edges", and it would change every result.
 - **Are two pins, or one straight row of them, too few?** The cloth can still spin about that line,
   so it's refused, even though gravity would bring a curtain on a level rod to rest. One more pin
   off the line is enough.

@@ -52,6 +52,33 @@ test "a hanging strip lengthens as a rod does" {
   expect (-tip_motion(hanging, cotton).z / rod).is_near(1.0, 0.03)
 }
 
+// A strip of equilateral triangles that hangs from its first points, with no edge that's upright.
+fn lattice(columns: Size, rows: Size, edge: F64) -> Mesh {
+  var mesh = moved(grid(columns, rows, edge), p => vector(p.x, 0.0, -p.y * 0.75.sqrt()))
+  for row in 1..=rows by 2 {
+    for column in 0..=columns {
+      near = row * (columns + 1) + column
+      mesh.points[near].x += edge / 2.0
+      if row < rows and column < columns {
+        (square, far) = (row * columns + column, near + columns + 1)
+        mesh.triangles[2 * square] = [near, near + 1, far + 1]
+        mesh.triangles[2 * square + 1] = [near, far + 1, far]
+      }
+    }
+  }
+
+  mesh
+}
+
+// Cotton's edges give way if they're over 1.57 mm long. See the first question in NOTES.md.
+test "a strip with no upright edges lengthens as a rod does, if they're too short to give way" {
+  mesh = lattice(30, 31, 0.0015)
+  length = 30.0 * 0.0015 * 0.75.sqrt()
+  rod = cotton.density * 9.80665 * length * length / (2.0 * cotton.stretch)
+  hem = settle(pinned(mesh, "1-62")).descent.shape[31 * 31 + 15]
+  expect (-hem.z / rod).is_near(1.0, 0.05)
+}
+
 test "a strip that leans curls right over" {
   mesh = tilted(grid(1, 20, 0.01), 80.0)
   drape = settle(pinned(mesh, "1-4"))
