@@ -44,5 +44,7 @@
 - Sizes and figures that would overflow a float from the start are refused.
 - Textures, normals and groups in the mesh are ignored, and aren't copied to the draped shape.
 - A run has stalled after 60 tries in a row that don't lower the energy.
-- The same input always gives the same drape, even where the cloth could topple either way.
+- A shape only counts as toppling if it would tip over with more than 1/100 of the force that tips
+  an upturned pendulum as long as the whole mesh. So a strip that's 0.2% too tall may be left standing.
+ gives the same drape, even where the cloth could topple either way.
 - A run replaces earlier results in its folder, but never its own mesh. A refused run leaves them.
