@@ -6,20 +6,6 @@
   called settled (README.md, The model). That comes of letting edges give way when they're pushed.
   The alternative is to measure stretch across each triangle, in every direction. That hasn't been
   tried: the spec says "stretching of edges", and it would change every result.
-- **Are two pins, or one straight row of them, too few?** The cloth can still spin about that line,
-  so it's refused, even though gravity would bring a curtain on a level rod to rest. One more pin
-  off the line is enough.
-- **Is cloth that meets at a single point one piece?** It could spin about that point, so it counts
-  as two pieces, and each needs its own pins. A pin at the shared point counts for both.
-- **When has a triangle in space "turned inside out"?** Here, when one step turns its face by a
-  right angle or more, or folds it through a neighbor, even for a moment as the points move in
-  straight lines. Any amount of turning is fine if it's spread over several steps.
-- **May the stretch energy be more than plain springs?** Springs alone kept a tablecloth up like
-  foil, and let triangles flatten until a run stalled. So edges give way when pushed, and triangles
-  resist being squashed (README.md, The model). The constants in those terms aren't measured.
-- **How close do the pulls have to be to the weight?** Here, within 1/10,000 of it, which is what
-  the default tolerance gives. A looser `--tolerance` doesn't loosen that, so such a run may take a
-  few more steps. It's for the whole cloth, and not for each piece or each pin.
 
 ## Rules that must always hold
 1. The energy never rises from one accepted step to the next.
@@ -28,9 +14,16 @@
 4. A run is only called settled if the forces on every free point balance.
 5. A pinned point never moves.
 6. The pulls on the pins of a settled cloth add up to its weight: their sum, as a vector, is within
-   1/10,000 of it, whatever the tolerance.
+   1/10,000 of it, whatever the tolerance. That's for the whole cloth, and not for each piece.
 
 ## Other rules
+- Two pins, or one straight row of them, are too few, even if the row is level.
+- Cloth that meets at a single point is two pieces, and each needs its own pins. A pin at the shared
+  point counts for both.
+- A step turns a triangle inside out if it turns its face by a right angle or more, or folds it
+  through a neighbor, even for a moment as the points move in straight lines. Any amount of turning
+  is fine if it's spread over several steps.
+- The stretch energy may be more than springs (README.md, The model).
 - Weight and both stiffnesses have to be above zero.
 - If an option other than `--pins` is given twice, the last one counts.
 - In the input, a distance of up to 1/10,000 of a piece's size counts as none, in deciding whether

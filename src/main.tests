@@ -1,5 +1,6 @@
 // These tests run the real main on a simulated machine.
 import server/scenarios { CommandResult, check_concurrent, read_file, run_command, write_file }
+import ./geometry { vector }
 import ./swatches
 
 const square = "v 0 0 0\nv 0.1 0 0\nv 0 0.1 0\nv 0.1 0.1 0\nf 1 2 3\nf 2 4 3\n"
@@ -52,6 +53,22 @@ test "a second --pins adds to the first" with scenarios {
   with_mesh(square, () => {
     expect run_command("in.obj --pins 4 --pins 1-3 {cotton} --out o").exit_code == 0
     expect obj.parse(saved(:shape) else "") == obj.parse(square)
+  })
+}
+
+test "cloth that's pinned everywhere has no energy, and its pins carry its weight" with scenarios {
+  with_mesh("v 0 0 0\nv 0.2 0 0\nv 0 0.1 0\nv 0.2 0.1 0\nf 1 2 3\nf 2 4 3\n", () => {
+    expect run_command("in.obj --pins 1-2 --pins 3-4 {cotton} --out o") == CommandResult {
+      exit_code: 0,
+      stdout: """
+        settled after 0 steps: the forces balance
+        energy: 0 J
+        weight of the cloth: 0.02942 N
+        downward pull on the pins: 0.02942 N
+        largest net force on a free point: 0 of its weight (tolerance 0.0001)
+
+        """,
+    }
   })
 }
 
@@ -125,6 +142,25 @@ test "identifies each piece that has too few pins" with scenarios {
       usual.replace("1-3", "1-8"),
       "--pins: `1-8` isn't a point from 1 to 7, or a range of them such as 1-3",
     )
+  })
+}
+
+test "refuses a curtain that hangs from one level row of pins" with scenarios {
+  with_mesh(obj.format(swatches.moved(swatches.grid(3, 1), p => vector(p.x, 0.0, -p.y))), () => {
+    expect_refusal(usual.replace("1-3", "1-4"), """
+      too few pins: each piece needs three that aren't in one line
+        piece 1 has all its pins in one line, so it could spin about that line (triangles 1-6; points 1-8)
+      """)
+  })
+}
+
+test "cloth that meets at a single point is two pieces" with scenarios {
+  points = "v 0 0 0\nv 0.1 0 0\nv 0.1 0.1 0\nv 0.2 0.1 0\nv 0.2 0.2 0\n"
+  with_mesh(points + "f 1 2 3\nf 3 4 5\n", () => {
+    expect_refusal(usual, """
+      too few pins: each piece needs three that aren't in one line
+        piece 2 has only one pin, so it could spin about it (triangles 2; points 3-5)
+      """)
   })
 }
 
