@@ -15,6 +15,7 @@
 5. A pinned point never moves.
 6. The pulls on the pins of a settled cloth add up to its weight: their sum, as a vector, is within
    1/10,000 of it, whatever the tolerance. That's for the whole cloth, and not for each piece.
+7. The same input always gives the same drape, even where the cloth could topple either way.
 
 ## Other rules
 - Two pins, or one straight row of them, are too few, even if the row is level.
@@ -39,5 +40,4 @@
 - A run has stalled after 60 tries in a row that don't lower the energy.
 - A shape only counts as toppling if it would tip over with more than 1/100 of the force that tips
   an upturned pendulum as long as the whole mesh. So a strip that's 0.2% too tall may be left standing.
- gives the same drape, even where the cloth could topple either way.
 - A run replaces earlier results in its folder, but never its own mesh. A refused run leaves them.

@@ -79,7 +79,7 @@ spec fn is_as_given(cloth: Cloth, options: Options) -> Bool {
   }
 }
 
-fn read_cloth(options: Options) -> Cloth {
+fn read_cloth(options: Options) -> Cloth uses files.read {
   claim if succeeds { is_as_given(result, options) }
 
   flat = pattern.check(obj.parse(io.read(options.mesh.path())))

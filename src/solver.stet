@@ -92,7 +92,9 @@ fn Search.topple(edit self, edit descent: Descent, motion: [Vector], forces: [Ve
   _ = @step_along(edit descent, motion.map(part => part * reach), max_halvings: 30)
 }
 
-pub fn solve(take cloth: Cloth, limits: Limits) -> Drape {
+// The same input always gives the same drape, so this may not read the clock, a fresh random number
+// or the count of cores.
+pub fn solve(take cloth: Cloth, limits: Limits) -> Drape uses nothing {
   claim identical(result.descent.cloth, old cloth) and identical(result.tolerance, limits.tolerance)
 
   // A shape that's balanced is only called settled once it has passed the test for toppling.

@@ -1,0 +1,31 @@
+#!/bin/sh
+# The same input always gives the same files, however many cores share the work.
+set -e
+
+# Takes a name for the results, and then the mesh and its pins.
+drape_repeatedly() {
+  name=$1
+  shift
+  for run in 1 2 3 4 5 6 7 8; do
+    STET_CORES=$((run % 4 + 1)) "$PROGRAM" "$@" --weight 150 --stretch 2000 --bending 10 \
+      --out "$name$run" > /dev/null
+    diff -r "${name}1" "$name$run"
+  done
+}
+
+# The tablecloth has many ways to fold, and a change in a last digit can lead to another.
+drape_repeatedly tablecloth "$(dirname "$0")/../examples/tablecloth.obj" --pins 1-127
+
+# This strip stands exactly upright, so nothing in the input says which way it should fall.
+awk 'BEGIN {
+  for (row = 0; row <= 20; row++) for (column = 0; column <= 2; column++)
+    print "v", column / 100, 0, row / 100
+  for (row = 0; row < 20; row++) for (column = 0; column < 2; column++) {
+    low = row * 3 + column + 1
+    print "f", low, low + 1, low + 3
+    print "f", low + 1, low + 4, low + 3
+  }
+}' > upright.obj
+
+drape_repeatedly upright upright.obj --pins 1-6
+awk '$1 == "v" && $4 < -0.1 { has_toppled = 1 } END { exit !has_toppled }' upright1/drape.obj
