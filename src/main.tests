@@ -49,6 +49,54 @@ test "saves the shape, the pulls and the history of a run that settles" with sce
   })
 }
 
+// Level bands of 0.5 by 0.2 m, named for the way that their edges run.
+const band_across: [u8] = embed "samples/band_across.obj"
+const band_along: [u8] = embed "samples/band_along.obj"
+const band_uneven: [u8] = embed "samples/band_uneven.obj"
+const band_uneven_fine: [u8] = embed "samples/band_uneven_fine.obj"
+
+// The sags and the pulls are those of an elastic catenary.
+test "a band that's pinned at both ends sags and pulls as it should" with scenarios {
+  (file, fabric, sag, inward_pull) = each(
+    (band_across, cotton, 0.0129, 0.711),
+    (band_uneven, cotton, 0.0129, 0.711),
+    (band_along, cotton, 0.0129, 0.711),
+    (band_uneven_fine, "--weight 250 --stretch 200 --bending 3", 0.0331, 0.460),
+  )
+
+  flat = obj.parse(file)
+  ends = swatches.points_where(flat, p => p.x == 0.0 or p.x == 0.5)
+  with_mesh(file.utf8_lossy(), () => {
+    expect run_command("in.obj --pins {ends} {fabric} --out o").exit_code == 0
+    lowest = obj.parse(saved(:shape) else "").points.map(point => point.z).min() else 0.0
+    expect (-lowest / sag).is_near(1.0, 0.05)
+
+    pins = flat.points.filter(p => p.x == 0.0 or p.x == 0.5)
+    var pull = 0.0
+    for at, row in table_of(:pulls) {
+      if pins[at].x == 0.0 { pull += row[1] }
+    }
+
+    expect (pull / inward_pull).is_near(1.0, 0.05)
+  })
+}
+
+// It's 0.5 m long and upright, and its first 13 points are its top two rows.
+const strip_across: [u8] = embed "samples/strip_across.obj"
+
+test "a hanging strip whose edges run across it lengthens as a rod does" with scenarios {
+  with_mesh(strip_across.utf8_lossy(), () => {
+    expect run_command("in.obj --pins 1-13 {cotton} --out o").exit_code == 0
+    hung = obj.parse(saved(:shape) else "").points
+    var drops = List<F64>()
+    for point, place in obj.parse(strip_across).points {
+      if place.z == -0.5 { drops.push(place.z - hung[point].z) }
+    }
+
+    expect (drops.sum() / F64(drops.size) / 0.0857e-3).is_near(1.0, 0.1)
+  })
+}
+
 test "a second --pins adds to the first" with scenarios {
   with_mesh(square, () => {
     expect run_command("in.obj --pins 4 --pins 1-3 {cotton} --out o").exit_code == 0

@@ -55,6 +55,16 @@ pub fn pinned(mesh: Mesh, list: Str, fabric: Fabric = cotton) -> Cloth {
   Cloth(pattern.check(mesh), pins.parse([list], mesh.points.size), fabric)
 }
 
+// Lists some of a mesh's points, as `--pins` takes them.
+pub fn points_where(mesh: Mesh, is_chosen: fn(Vector) -> Bool) -> Text {
+  var numbers = List<Text>()
+  for point, place in mesh.points {
+    if is_chosen(place) { numbers.push("{point + 1}") }
+  }
+
+  numbers.join(",")
+}
+
 // Random vectors, whose coordinates are within `reach` of zero.
 pub fn noise(count: Size, seed: Int, reach: F64) -> List<Vector> {
   var rng = random.new(seed)
