@@ -1,4 +1,6 @@
-import ./swatches { bumpy, cotton, grid, jelly, moved, noise, pinned, tilted, uneven_grid }
+import ./swatches {
+  Figures, Layout, bumpy, cotton, grid, jelly, moved, noise, pinned, rectangle, tilted, uneven_grid,
+}
 
 // Returns the shape that puts each point of the pattern where `place` says.
 fn shape_by(cloth: Cloth, place: fn(Vector) -> Vector) -> List<Vector> {
@@ -41,6 +43,31 @@ test "a sheet that's stretched evenly has the energy of its stretch stiffness" {
   strain = 1e-6
   energy = cloth.energy(shape_by(cloth, p => vector(p.x + strain * (p.x + p.y), p.y, 0.0)))
   expect (energy.stretch / (0.5 * cotton.stretch * strain * strain)).is_near(1.0, 1e-4)
+}
+
+test "any cloth pulls back with its stretch stiffness, in any direction, however it narrows" (
+  layout: Layout,
+  figures: Figures,
+  bearing: u16,
+  slope: u16,
+) {
+  (cell, strain, narrowing) = (each(0.001, 0.04), each(1e-5, 0.2), each(0.0, 1e-5, 0.1))
+  (cos, sin) = (F64(bearing).to_radians().cos(), F64(bearing).to_radians().sin())
+  directions = Mesh { points: [vector(cos, sin, 0.0), vector(-sin, cos, 0.0)], triangles: [] }
+  [along, across] = tilted(directions, F64(slope)).points else panic("there are two")
+  cloth = pinned(tilted(rectangle(3, 3, cell, layout), F64(slope)), "1-16", figures.fabric())
+  shape = cloth.mesh.points.map(p => {
+    along * (p.dot(along) * strain) - across * (p.dot(across) * narrowing)
+  })
+
+  // The work that it takes to stretch the cloth a little further is its tension times its area.
+  var work = 0.0
+  for point, force in cloth.forces(shape) {
+    elastic = force + vector(0.0, 0.0, cloth.weights[point])
+    work -= elastic.dot(along) * cloth.mesh.points[point].dot(along)
+  }
+
+  expect (work / (9.0 * cell * cell) / (F64(figures.stretch) * strain)).is_near(1.0, 1e-6)
 }
 
 test "a strip that's rolled up has the energy of its bending stiffness" {

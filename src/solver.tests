@@ -1,7 +1,10 @@
 import ./cloth { Fabric }
 import ./geometry { vector }
 import ./mesh { Mesh }
-import ./swatches { beside, cotton, grid, moved, pinned, tilted, uneven_grid }
+import ./swatches {
+  Figures, Layout, beside, cotton, grid, moved, pinned, points_where, rectangle, tilted,
+  uneven_grid,
+}
 
 const usual = Limits { tolerance: 1e-4, max_steps: 2000 }
 
@@ -50,6 +53,60 @@ test "a hanging strip lengthens as a rod does" {
   hanging = moved(grid(51, 2, 0.01), p => vector(0.0, p.y, -p.x))
   rod = cotton.density * 9.80665 * 0.5 * 0.5 / (2.0 * cotton.stretch)
   expect (-tip_motion(hanging, cotton).z / rod).is_near(1.0, 0.03)
+}
+
+// How many cells make up half a meter, so that each is from 10 to 40 mm long.
+type Cells = Int where 12 <= it <= 50
+
+// Returns the sag of an elastic catenary whose ends are level and as far apart as it was long, and
+// the inward pull on each meter of its ends.
+fn catenary(fabric: Fabric, length: F64) -> (F64, F64) {
+  load = fabric.density * 9.80665
+  var low = 0.0, high = fabric.stretch
+  for _ in 0..100 {
+    pull = (low + high) / 2.0
+    span = pull * length / fabric.stretch + 2.0 * pull / load * (load * length / 2.0 / pull).asinh()
+    if span > length { high = pull } else { low = pull }
+  }
+
+  from_stretch = load * length * length / (8.0 * fabric.stretch)
+  (from_stretch + ((high / load).hypot(length / 2.0) - high / load), high)
+}
+
+test "any band that's pinned at both ends hangs as a catenary does" (
+  cells: Cells,
+  layout: Layout,
+  figures: Figures,
+) {
+  cell = 0.5 / F64(cells)
+  mesh = rectangle(cells, 4, cell, layout)
+  ends = points_where(mesh, p => p.x == 0.0 or p.x > 0.499)
+  descent = settle(pinned(mesh, ends, figures.fabric())).descent
+  var inward_pull = 0.0
+  for point, force in descent.cloth.forces(descent.shape) {
+    if mesh.points[point].x == 0.0 { inward_pull += force.x }
+  }
+
+  (sag, pull) = catenary(figures.fabric(), 0.5)
+  expect ((descent.shape.map(offset => -offset.z).max() else 0.0) / sag).is_near(1.0, 0.05)
+  expect (inward_pull / (4.0 * cell) / pull).is_near(1.0, 0.05)
+}
+
+fn mean(values: [F64]) -> F64 { values.sum() / F64(values.size) }
+
+test "any hanging strip lengthens as a rod does" (cells: Cells, layout: Layout, figures: Figures) {
+  (cell, fabric) = (0.5 / F64(cells), figures.fabric())
+  mesh = moved(rectangle(cells, 4, cell, layout), p => vector(0.0, p.y, -p.x))
+  shape = settle(pinned(mesh, points_where(mesh, p => p.z > -1.6 * cell), fabric)).descent.shape
+  var drops = List<F64>()
+  for point, place in mesh.points {
+    if place.z < -0.499 { drops.push(-shape[point].z) }
+  }
+
+  // It hangs from the second row of pins, which needn't be straight.
+  length = 0.5 + mean(mesh.points.map(p => p.z).filter(z => -1.6 * cell < z < 0.0))
+  rod = fabric.density * 9.80665 * length * length / (2.0 * fabric.stretch)
+  expect (mean(drops) / rod).is_near(1.0, 0.1)
 }
 
 // A strip of equilateral triangles that hangs from its first points, with no edge that's upright.

@@ -51,6 +51,16 @@ pub const cotton = Fabric { density: 0.15, stretch: 2000.0, bending: 1e-5 }
 // Its three energies are of similar sizes, so that a mistake in one isn't hidden by the others.
 pub const jelly = Fabric { density: 5.0, stretch: 20.0, bending: 0.01 }
 
+// The figures of an ordinary fabric, in the units of the command line.
+pub data Figures { weight: Weight, stretch: Stretch, bending: Bending }
+pub type Weight = Int where 40 <= it <= 400
+pub type Stretch = Int where 100 <= it <= 20_000
+pub type Bending = Int where 1 <= it <= 100
+
+pub fn Figures.fabric(self) -> Fabric {
+  Fabric { density: F64(@weight) / 1e3, stretch: F64(@stretch), bending: F64(@bending) / 1e6 }
+}
+
 pub fn pinned(mesh: Mesh, list: Str, fabric: Fabric = cotton) -> Cloth {
   Cloth(pattern.check(mesh), pins.parse([list], mesh.points.size), fabric)
 }
@@ -81,6 +91,57 @@ pub fn uneven_grid(columns: Size, rows: Size, seed: Int) -> Mesh {
   }
 
   mesh
+}
+
+// Cuts one of a grid's squares along its other diagonal.
+fn flip_square(edit mesh: Mesh, square: Size) {
+  [low, after_low, high] = mesh.triangles[2 * square]
+  mesh.triangles[2 * square] = [low, after_low, high + 1]
+  mesh.triangles[2 * square + 1] = [low, high + 1, high]
+}
+
+// A grid of unit squares whose every other row is slid along by half of one, apart from its ends.
+fn staggered(columns: Size, rows: Size) -> Mesh {
+  var mesh = grid(columns, rows, 1.0)
+  for row in 1..=rows by 2 {
+    for column in 0..columns {
+      if column > 0 { mesh.points[row * (columns + 1) + column].x += 0.5 }
+      if row < rows { flip_square(edit mesh, row * columns + column) }
+    }
+  }
+
+  mesh
+}
+
+// A grid of unit squares with random diagonals, whose points have strayed but kept to its sides.
+fn jumbled(columns: Size, rows: Size, seed: Int) -> Mesh {
+  var mesh = grid(columns, rows, 1.0)
+  for point, nudge in noise(mesh.points.size, seed, 0.2) {
+    edit place = mesh.points[point]
+    if 0.0 < place.x < F64(columns) { place.x += nudge.x }
+    if 0.0 < place.y < F64(rows) { place.y += nudge.y }
+  }
+
+  for square, coin in noise(columns * rows, seed + 1, 1.0) {
+    if coin.x > 0.0 { flip_square(edit mesh, square) }
+  }
+
+  mesh
+}
+
+// How the triangles of a rectangle run, where "along" is along x.
+pub type Layout = halved_squares | edges_along | edges_across | uneven(seed: u16)
+
+// A level rectangle with straight sides, of `columns` by `rows` cells of this size.
+pub fn rectangle(columns: Size, rows: Size, cell: F64, layout: Layout) -> Mesh {
+  mesh = match layout {
+    :halved_squares => grid(columns, rows, 1.0)
+    :edges_along => staggered(columns, rows)
+    :edges_across => moved(staggered(rows, columns), p => vector(p.y, p.x, 0.0))
+    :uneven(seed) => jumbled(columns, rows, seed)
+  }
+
+  moved(mesh, p => p * cell)
 }
 
 // Moves a level sheet's points up and down, by nearly as much as a flat pattern's may be.
