@@ -49,6 +49,20 @@ test "a limp strip droops as it does in the standard test of bending" {
   expect (-tip.z).atan2(2.0 * bending_length + tip.x).to_degrees().is_near(43.0, 1.0)
 }
 
+fn mean(values: [F64]) -> F64 { values.sum() / F64(values.size) }
+
+// Triangles that don't line up with the bend have to give way a little, or they'd stiffen it.
+test "a limp strip droops as far if its triangles are equilateral or uneven" {
+  cell = (cotton.bending / (cotton.density * 9.80665)).cbrt() / 10.0
+  equilateral =
+    moved(rectangle(22, 6, cell, :edges_along), p => vector(p.x, p.y * 0.75.sqrt(), 0.0))
+  mesh = each(equilateral, rectangle(22, 6, cell, :uneven(0)), rectangle(22, 6, cell, :uneven(2)))
+  shape = settle(pinned(mesh, points_where(mesh, p => p.x < 2.4 * cell))).descent.shape
+  corner = mesh.points.find_where(p => p.x > 21.9 * cell) else panic("the strip has an end")
+  droop = (-shape[corner].z).atan2(20.0 * cell + shape[corner].x).to_degrees()
+  expect droop.is_near(43.0, 2.0)
+}
+
 test "a hanging strip lengthens as a rod does" {
   hanging = moved(grid(51, 2, 0.01), p => vector(0.0, p.y, -p.x))
   rod = cotton.density * 9.80665 * 0.5 * 0.5 / (2.0 * cotton.stretch)
@@ -91,8 +105,6 @@ test "any band that's pinned at both ends hangs as a catenary does" (
   expect ((descent.shape.map(offset => -offset.z).max() else 0.0) / sag).is_near(1.0, 0.05)
   expect (inward_pull / (4.0 * cell) / pull).is_near(1.0, 0.05)
 }
-
-fn mean(values: [F64]) -> F64 { values.sum() / F64(values.size) }
 
 test "any hanging strip lengthens as a rod does" (cells: Cells, layout: Layout, figures: Figures) {
   (cell, fabric) = (0.5 / F64(cells), figures.fabric())

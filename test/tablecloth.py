@@ -103,4 +103,4 @@ for point in range(len(flat)):
     # That's the program's tolerance, and as much again for the error of nudging.
     assert error <= 2e-4 * weight, f"point {point + 1} is out by {error / weight} of its weight"
 
-assert all(point[2] < -0.15 for point in hung[-72:]), "the hem should hang down all around"
+assert all(point[2] <= -0.17 for point in hung[-72:]), "the hem should hang down all around"
