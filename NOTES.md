@@ -1,11 +1,7 @@
 # Notes
 
 ## Open questions
-- **Is it all right that taut cloth depends on the way that its mesh runs?** With 20 mm triangles, a
-  band can sag nearly twice as far as it should, with half the inward pull on its pins, and is still
-  called settled (README.md, The model). That comes of letting edges give way when they're pushed.
-  The alternative is to measure stretch across each triangle, in every direction. That hasn't been
-  tried: the spec says "stretching of edges", and it would change every result.
+None.
 
 ## Rules that must always hold
 1. The energy never rises from one accepted step to the next.
@@ -16,6 +12,9 @@
 6. The pulls on the pins of a settled cloth add up to its weight: their sum, as a vector, is within
    1/10,000 of it, whatever the tolerance. That's for the whole cloth, and not for each piece.
 7. The same input always gives the same drape, even where the cloth could topple either way.
+8. Taut cloth is as stiff as I said, in every direction, whichever way its mesh runs. In ordinary
+   fabrics and with edges of 10 to 40 mm, a band's sag and inward pull are within 5% of theory, and
+   a hanging strip lengthens as a rod does, to within 10%.
 
 ## Other rules
 - Two pins, or one straight row of them, are too few, even if the row is level.
@@ -24,7 +23,9 @@
 - A step turns a triangle inside out if it turns its face by a right angle or more, or folds it
   through a neighbor, even for a moment as the points move in straight lines. Any amount of turning
   is fine if it's spread over several steps.
-- The stretch energy may be more than springs (README.md, The model).
+- The stretch energy may be more than springs, and is measured across whole triangles.
+- Cloth gives way when it's pushed. README.md's tablecloth settles by default in a few seconds at
+  most, with every point of its hem at least 0.17 m below the table.
 - Weight and both stiffnesses have to be above zero.
 - If an option other than `--pins` is given twice, the last one counts.
 - In the input, a distance of up to 1/10,000 of a piece's size counts as none, in deciding whether

@@ -7,7 +7,7 @@ import ./pattern { Pattern }
 import ./pins
 import ./sparse { Matrix }
 import ./squashing { Facet }
-import ./stretching { Spring }
+import ./stretching { Membrane }
 
 const gravity = 9.80665
 
@@ -24,7 +24,7 @@ pub type Cloth {
   pub readonly mesh: Mesh,
   pub readonly is_pinned: List<Bool>,
   pub readonly weights: List<F64>,  // in newtons, for each point
-  pub readonly springs: List<Spring>,
+  pub readonly membranes: List<Membrane>,
   pub readonly facets: List<Facet>,
   pub readonly hinges: List<Hinge>,
 }
@@ -54,10 +54,12 @@ fn breadth(mesh: Mesh, sides: [Side]) -> F64 {
   math.sum_of(sides, side => mesh.area_vector(side.triangle).length()) / edge.length_squared()
 }
 
-// Returns what takes the place of the stretch stiffness when an edge is pushed shorter. Cloth of
-// that length buckles under pi^2 * bending / length^2, which this reaches at 2% of shortening.
-fn Fabric.slack_stiffness(self, edge: Vector) -> F64 {
-  min(@stretch, math.pi * math.pi * @bending / edge.length_squared() / 0.02)
+// Returns what takes the place of the stretch stiffness when a triangle is pushed. Cloth as long
+// as its longest side buckles under pi^2 * bending / length^2, which this reaches at 2% of
+// shortening.
+fn Fabric.slack_stiffness(self, sides: [Vector; 3]) -> F64 {
+  longest_squared = sides.map(side => side.length_squared()).max() else panic("there are three")
+  min(@stretch, math.pi * math.pi * @bending / longest_squared / 0.02)
 }
 
 fn make_facet(mesh: Mesh, triangle: Size, fabric: Fabric) -> Facet {
@@ -65,6 +67,10 @@ fn make_facet(mesh: Mesh, triangle: Size, fabric: Fabric) -> Facet {
   (a, b, c) = mesh.corners(triangle)
   flat_area = mesh.area_vector(triangle).length()
   Facet { points, flat: [c - b, a - c, b - a], flat_area, stiffness: fabric.stretch }
+}
+
+fn make_membrane(facet: Facet, fabric: Fabric) -> Membrane {
+  Membrane(facet.points, facet.flat, fabric.stretch, fabric.slack_stiffness(facet.flat))
 }
 
 // Fails if the pins don't hold every piece.
@@ -76,29 +82,21 @@ pub fn Cloth.new(flat: Pattern, take is_pinned: List<Bool>, fabric: Fabric) -> C
 
   pins.check(flat, is_pinned)
   mesh = flat.mesh
-  var springs = List<Spring>(), hinges = List<Hinge>()
+  var hinges = List<Hinge>()
   for sides in mesh.edges() {
-    (from, to) = (sides[0].from, sides[0].to)
-    origin = mesh.points[from]
-    edge = mesh.points[to] - origin
+    // The cloth's stiffness against pulling this edge's ends apart has to fit in a float.
     scale = breadth(mesh, sides)
-    springs.push(Spring {
-      from,
-      to,
-      flat: edge,
-      stiffness: fabric.stretch * scale,
-      slack_stiffness: fabric.slack_stiffness(edge) * scale,
-    })
-
+    if not (fabric.stretch * scale).is_finite() { fail OutOfRange {} }
     if sides is [left, right] {
+      origin = mesh.points[left.from]
       arms = Arms {
-        edge,
+        edge: mesh.points[left.to] - origin,
         left: mesh.points[left.apex] - origin,
         right: mesh.points[right.apex] - origin,
       }
 
       hinges.push(Hinge {
-        points: [from, to, left.apex, right.apex],
+        points: [left.from, left.to, left.apex, right.apex],
         flat: arms,
         flat_fold: arms.fold(),
         stiffness: fabric.bending / scale,
@@ -108,7 +106,8 @@ pub fn Cloth.new(flat: Pattern, take is_pinned: List<Bool>, fabric: Fabric) -> C
   }
 
   facets = List.filled_by(mesh.triangles.size, triangle => make_facet(mesh, triangle, fabric))
-  cloth = Cloth { mesh, is_pinned, weights: point_weights(mesh, fabric), springs, facets, hinges }
+  membranes = facets.map(facet => make_membrane(facet, fabric))
+  cloth = Cloth { mesh, is_pinned, weights: point_weights(mesh, fabric), membranes, facets, hinges }
   has_weight =
     cloth.weights.all(weight => weight >= F64.smallest_normal()) and cloth.weight().is_finite()
   if not (has_weight and cloth.energy(cloth.flat_shape()).total.is_finite()) { fail OutOfRange {} }
@@ -120,7 +119,7 @@ pub fn Cloth.flat_shape(self) -> List<Vector> { List.filled(@is_pinned.size, Vec
 pub fn Cloth.energy(self, shape: Shape) -> Energy {
   var height = math.ExactSum.new(), stretch = math.ExactSum.new(), bending = math.ExactSum.new()
   for point, weight in @weights { height.add_product(weight, shape[point].z) }
-  for spring in @springs { stretch.add(spring.energy(shape)) }
+  for membrane in @membranes { stretch.add(membrane.energy(shape)) }
   for facet in @facets { stretch.add(facet.energy(shape)) }
   for hinge in @hinges { bending.add(hinge.energy(shape)) }
 
@@ -138,7 +137,7 @@ pub fn Cloth.energy(self, shape: Shape) -> Energy {
 // Returns the net force of gravity and the cloth on each point. At a pin, that's the pull on it.
 pub fn Cloth.forces(self, shape: Shape) -> List<Vector> {
   var forces = @weights.map(weight => vector(0.0, 0.0, -weight))
-  for spring in @springs { spring.add_forces(shape, edit forces) }
+  for membrane in @membranes { membrane.add_forces(shape, edit forces) }
   for facet in @facets { facet.add_forces(shape, edit forces) }
   for hinge in @hinges { hinge.add_forces(shape, edit forces) }
   forces
@@ -147,7 +146,7 @@ pub fn Cloth.forces(self, shape: Shape) -> List<Vector> {
 // Returns the second derivative of the energy, which says how the forces change as points move.
 pub fn Cloth.stiffness(self, shape: Shape) -> Matrix {
   var matrix = Matrix(shape.size)
-  for spring in @springs { spring.add_stiffness(shape, edit matrix) }
+  for membrane in @membranes { membrane.add_stiffness(shape, edit matrix) }
   for facet in @facets { facet.add_stiffness(shape, edit matrix) }
   for hinge in @hinges { hinge.add_stiffness(shape, edit matrix) }
   matrix

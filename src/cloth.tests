@@ -39,10 +39,11 @@ test "a sheet that's stretched evenly has the energy of its stretch stiffness" {
   cells = each(1, 4)
   cloth = pinned(grid(cells, cells, 1.0 / F64(cells)), "1-3,{cells + 2}")
 
-  // The shear leaves the diagonals as long as they were, as it would in a real pull.
-  strain = 1e-6
-  energy = cloth.energy(shape_by(cloth, p => vector(p.x + strain * (p.x + p.y), p.y, 0.0)))
-  expect (energy.stretch / (0.5 * cotton.stretch * strain * strain)).is_near(1.0, 1e-4)
+  // Pulled both ways, it has the energy of each pull by itself.
+  (strain, crosswise) = (1e-6, each(0.0, 0.5, 1.0))
+  shape = cloth.mesh.points.map(p => vector(p.x, crosswise * p.y, 0.0) * strain)
+  expected = 0.5 * cotton.stretch * strain * strain * (1.0 + crosswise * crosswise)
+  expect (cloth.energy(shape).stretch / expected).is_near(1.0, 1e-4)
 }
 
 test "any cloth pulls back with its stretch stiffness, in any direction, however it narrows" (
@@ -83,16 +84,14 @@ test "a strip that's rolled up has the energy of its bending stiffness" {
 
 test "a triangle that's shrunk has the energy that README.md gives for pushing and squashing" {
   corners = [vector(0.0, 0.0, 0.0), vector(0.3, 0.0, 0.0), vector(0.0, 0.4, 0.0)]
-  cloth = pinned(Mesh { points: copy corners[..], triangles: [[0, 1, 2]] }, "1-3", jelly)
-  scale = each(0.9, 0.7, 0.3)
-  (strain, kept) = (scale - 1.0, scale * scale)
-  pushing = [0.3, 0.4, 0.5].sum(length => {
-    slack = min(jelly.stretch, 50.0 * math.pi * math.pi * jelly.bending / (length * length))
-    slack * strain.powi(2) / 2.0 + jelly.stretch * strain.powi(4) / 4.0
-  })
-
-  squashing = jelly.stretch * max(0.5 - kept, 0.0).powi(4) / kept
-  energy = cloth.energy(shape_by(cloth, p => p * scale))
+  fabric = Fabric { ..jelly, bending: each(0.001, 0.1) }  // The stiffer one doesn't give way.
+  cloth = pinned(Mesh { points: copy corners[..], triangles: [[0, 1, 2]] }, "1-3", fabric)
+  scales = [each(0.9, 0.7, 0.3), each(1.0, 0.9, 0.7, 0.3)]
+  slack = min(fabric.stretch, 50.0 * math.pi * math.pi * fabric.bending / (0.5 * 0.5))
+  pushing = scales.sum(scale => slack * (scale - 1.0).powi(2) / 2.0)
+  kept = scales[0] * scales[1]
+  squashing = fabric.stretch * max(0.5 - kept, 0.0).powi(4) / kept
+  energy = cloth.energy(shape_by(cloth, p => vector(p.x * scales[0], p.y * scales[1], 0.0)))
   expect energy.stretch.is_near(0.06 * (pushing + squashing), 1e-14)
 }
 
@@ -130,19 +129,11 @@ test "the forces are the slope of the energy" (seed: u16) {
   }
 }
 
-test "the stiffness is the slope of the forces" (seed: u16) {
-  cloth = uneven_swatch(seed, is_bumpy: each(false, true))
-  (shape, nudge) = (crumpled(cloth, Int(seed) + 1, each(1.0, 0.6)), noise(9, Int(seed) + 2, 1e-7))
+fn expect_stiffness(cloth: Cloth, shape: Shape, nudge: [Vector]) {
   (behind, ahead) = (nudged(shape, nudge, -1.0), nudged(shape, nudge, 1.0))
   var changes = cloth.flat_shape()
   for (amount, weight) in samples {
     changes = nudged(changes, cloth.stiffness(nudged(shape, nudge, amount)).times(nudge), weight)
-  }
-
-  // The forces have no one slope where an edge goes from slack to taut.
-  for spring in cloth.springs {
-    length = spring.flat.length()
-    if (spring.span(behind).length() < length) != (spring.span(ahead).length() < length) { return }
   }
 
   (forces_behind, forces_ahead) = (cloth.forces(behind), cloth.forces(ahead))
@@ -150,6 +141,33 @@ test "the stiffness is the slope of the forces" (seed: u16) {
     error = (forces_behind[point] - forces_ahead[point]) / 2.0 - change
     expect error.length() < 1e-13 + 1e-6 * change.length()
   }
+}
+
+// Counts the directions in which each triangle is slack.
+fn slackness(cloth: Cloth, shape: Shape) -> List<Int> {
+  cloth.mesh.triangles.map(([a, b, c]) => {
+    (u, v) =
+      (cloth.mesh.points[b] - cloth.mesh.points[a], cloth.mesh.points[c] - cloth.mesh.points[a])
+    (p, q) = (u + shape[b] - shape[a], v + shape[c] - shape[a])
+    (uu, uv, vv) = (p.dot(p) - u.dot(u), p.dot(q) - u.dot(v), q.dot(q) - v.dot(v))
+    if uu * vv < uv * uv { 1 } else if uu < 0.0 { 2 } else { 0 }
+  })
+}
+
+test "the stiffness is the slope of the forces" (seed: u16) {
+  cloth = uneven_swatch(seed, is_bumpy: each(false, true))
+  (shape, nudge) = (crumpled(cloth, Int(seed) + 1, each(1.0, 0.6)), noise(9, Int(seed) + 2, 1e-7))
+
+  // The forces have no one slope where a triangle goes from slack to taut.
+  (behind, ahead) = (nudged(shape, nudge, -1.0), nudged(shape, nudge, 1.0))
+  if slackness(cloth, behind) == slackness(cloth, ahead) { expect_stiffness(cloth, shape, nudge) }
+}
+
+test "the stiffness is the slope of the forces where no direction is stretched more than another" (
+  seed: u16,
+) {
+  (cloth, strain) = (uneven_swatch(seed, is_bumpy: false), each(0.3, 0.001, -0.001, -0.4))
+  expect_stiffness(cloth, cloth.mesh.points.map(p => p * strain), noise(9, Int(seed) + 2, 1e-7))
 }
 
 test "there's no cloth without enough pins" {

@@ -249,6 +249,15 @@ test "refuses a cloth whose weight overflows, though each point's fits" with sce
   })
 }
 
+test "refuses a stretch stiffness that overflows across a thin triangle" with scenarios {
+  with_mesh(square.replace("0.1 0\n", "0.001 0\n"), () => {
+    expect_refusal(
+      usual.replace("2000", "1e308"),
+      "the fabric's figures are too large or too small to compute with",
+    )
+  })
+}
+
 test "gives the strength of a pull that's very large or very small" with scenarios {
   weight = each("1e200", "1e-200")
   with_mesh(square, () => {

@@ -139,10 +139,11 @@ fn lattice(columns: Size, rows: Size, edge: F64) -> Mesh {
   mesh
 }
 
-// Cotton's edges give way if they're over 1.57 mm long. See the first question in NOTES.md.
-test "a strip with no upright edges lengthens as a rod does, if they're too short to give way" {
-  mesh = lattice(30, 31, 0.0015)
-  length = 30.0 * 0.0015 * 0.75.sqrt()
+// Cotton's triangles only give way if they're over 1.57 mm long.
+test "a strip with no upright edges lengthens as a rod does, whether or not they give way" {
+  edge = each(0.0015, 0.02)
+  mesh = lattice(30, 31, edge)
+  length = 30.0 * edge * 0.75.sqrt()
   rod = cotton.density * 9.80665 * length * length / (2.0 * cotton.stretch)
   hem = settle(pinned(mesh, "1-62")).descent.shape[31 * 31 + 15]
   expect (-hem.z / rod).is_near(1.0, 0.05)
@@ -169,14 +170,20 @@ test "a strip that stands exactly upright stays up only if it's short" {
 }
 
 // The table's edge crosses the mesh at every angle, so the cloth can't just fold along its edges.
-test "a cloth hangs down all around a round table" {
-  mesh = uneven_grid(10, 10, 1)
-  from_middle = mesh.points.map(point => (point - vector(0.5, 0.5, 0.0)).length())
-  on_table = List.filled_by(121, point => point).filter(point => from_middle[point] < 0.25)
-  drape = settle(pinned(mesh, on_table.map(point => "{point + 1}").join(",")))
-  for point, distance in from_middle {
-    if distance > 0.45 {
-      expect -drape.descent.shape[point].z > 0.7 * (distance - 0.25)
+// With only two or three triangles from there to the hem, the crests of its folds stand out more.
+test "a cloth hangs down all around a round table, without stretching to do so" {
+  set_time_limit(120s)
+  (cells, least_drop) = each((10, 0.6), (16, 0.7))
+  mesh = moved(uneven_grid(cells, cells, 1), p => p * (10.0 / F64(cells)))
+  middle = vector(0.5, 0.5, 0.0)
+  shape = settle(pinned(mesh, points_where(mesh, p => (p - middle).length() < 0.25))).descent.shape
+  for point, place in mesh.points {
+    distance = (place - middle).length()
+    if distance > 0.45 { expect -shape[point].z > least_drop * (distance - 0.25) }
+
+    for other in 0..point {
+      apart = place - mesh.points[other]
+      expect (apart + shape[point] - shape[other]).length() < 1.01 * apart.length()
     }
   }
 }

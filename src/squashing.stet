@@ -1,6 +1,6 @@
-// A triangle's edges can stretch and shrink until it's flattened to a line, at little cost, and a
-// run that strays there can't go on without inverting it. So once a triangle has lost half of its
-// area, the stretch energy gains a term that grows without limit as the rest is lost.
+// A triangle can be pushed until it's flattened to a line, at little cost, and a run that strays
+// there can't go on without inverting it. So once a triangle has lost half of its area, the stretch
+// energy gains a term that grows without limit as the rest is lost.
 import ./geometry { Block, Shape, Vector, area_vector, outer, vector }
 import ./sparse { Matrix }
 

@@ -35,27 +35,40 @@ def area(points, corners):
     return math.hypot(*face(points, corners))
 
 
+def squared_sides(points, corners):
+    return [math.dist(points[corners[k - 1]], points[corners[k]]) ** 2 for k in range(3)]
+
+
+def strains(corners):
+    """Finds the most and the least strain from how the squares of the sides have grown."""
+    before = squared_sides(flat, corners)
+    grown = [new - old for new, old in zip(squared_sides(hung, corners), before)]
+
+    def mixed(a, b):  # If a and b are the same, this is Heron's formula for 16 times area squared.
+        return sum(a) * sum(b) - 2 * sum(x * y for x, y in zip(a, b))
+
+    mean, product = (mixed(sides, grown) / mixed(before, before) for sides in (before, grown))
+    spread = math.sqrt(max(mean**2 - product, 0))
+    return [math.sqrt(1 + growth) - 1 for growth in (mean + spread, mean - spread)]
+
+
 def triangle_energy(corners):
     flat_area = area(flat, corners)
     rise = sum(hung[corner][2] - flat[corner][2] for corner in corners) / 3
     kept = area(hung, corners) / flat_area
-    return flat_area * (LOAD * rise + STRETCH * max(0.5 - kept, 0) ** 4 / kept)
+    slack = min(STRETCH, 50 * math.pi**2 * BENDING / max(squared_sides(flat, corners)))
+    stretch = sum((STRETCH if e >= 0 else slack) * e**2 / 2 for e in strains(corners))
+    return flat_area * (LOAD * rise + stretch + STRETCH * max(0.5 - kept, 0) ** 4 / kept)
 
 
 def edge_energy(ends, beside):
+    if len(beside) == 1:
+        return 0
     length = math.dist(*(flat[end] for end in ends))
-    strain = math.dist(*(hung[end] for end in ends)) / length - 1
     flat_area = sum(area(flat, corners) for corners in beside)
-    if strain >= 0:
-        energy = flat_area * STRETCH * strain**2 / 2
-    else:
-        slack = min(STRETCH, 50 * math.pi**2 * BENDING / length**2)
-        energy = flat_area * (slack * strain**2 / 2 + STRETCH * strain**4 / 4)
-    if len(beside) == 2:
-        normals = [[x / area(hung, corners) for x in face(hung, corners)] for corners in beside]
-        angle = 2 * math.asin(math.dist(*normals) / 2)
-        energy += BENDING * length**2 / flat_area * (2 * math.tan(angle / 2)) ** 2 / 2
-    return energy
+    normals = [[x / area(hung, corners) for x in face(hung, corners)] for corners in beside]
+    angle = 2 * math.asin(math.dist(*normals) / 2)
+    return BENDING * length**2 / flat_area * (2 * math.tan(angle / 2)) ** 2 / 2
 
 
 def energy_of(some_triangles):
@@ -91,6 +104,7 @@ for corners in triangles:
 
 totals = [row[1] for row in read_table("result/energy.csv")]
 assert totals == sorted(totals, reverse=True), "the energy rose"
+assert len(totals) < 600, "so many steps would take more than a few seconds"
 assert math.isclose(totals[-1], energy_of(triangles), rel_tol=1e-9)
 
 pulls = {int(row[0]) - 1: row[1:4] for row in read_table("result/pins.csv")}
