@@ -9,7 +9,6 @@
 // points. If it resisted as hard as it resists a pull, the mesh could only fold along its own
 // edges, and a tablecloth would stay up like crumpled foil. It's squashing.stet that keeps it from
 // shrinking away.
-import arrays
 import ./geometry { Block, Shape, Vector, area_vector, diagonal, outer }
 import ./sparse { Matrix }
 
@@ -19,6 +18,11 @@ pub type Membrane {
   gradients: [Vector; 3],  // of each point's share in the motion of the cloth between the three
   stiffness: F64,          // N/m
   slack_stiffness: F64,    // N/m, against being pushed shorter
+}
+
+// A point's share grows from none at the opposite side to all at the point.
+fn gradient(opposite: Vector, normal: Vector, area: F64) -> Vector {
+  normal.cross(opposite) / (2.0 * area)
 }
 
 // `sides` has the side opposite each point, in the flat pattern.
@@ -35,7 +39,11 @@ pub fn Membrane.new(
   Membrane {
     points,
     square: [first, normal.cross(first)],
-    gradients: arrays.map(sides, side => normal.cross(side) / (2.0 * area)),
+    gradients: [
+      gradient(sides[0], normal, area),
+      gradient(sides[1], normal, area),
+      gradient(sides[2], normal, area),
+    ],
     stiffness,
     slack_stiffness,
   }
@@ -66,7 +74,7 @@ fn Membrane.spring(self, flat: Vector, shape: Shape) -> Spring {
   length = span.length()
   extension = growth(flat, change) / (length + flat.length())
   Spring {
-    levers: arrays.map(@gradients, gradient => gradient.dot(flat)),
+    levers: [@gradients[0].dot(flat), @gradients[1].dot(flat), @gradients[2].dot(flat)],
     span,
     length,
     extension,
@@ -110,7 +118,12 @@ fn Spring.block(self) -> Block {
   outer(direction, direction) * (@stiffness - @sideways()) + diagonal(@sideways())
 }
 
-// Returns the second derivative of the energy by the dot product of the two spans.
+// Returns the derivative of the skew, which is the dot product of the spans, by point k's position.
+fn skew_gradient(most: Spring, least: Spring, k: Size) -> Vector {
+  most.span * least.levers[k] + least.span * most.levers[k]
+}
+
+// Returns the second derivative of the energy by the skew.
 fn skew_stiffness(most: Spring, least: Spring) -> F64 {
   gap = most.extension - least.extension
 
@@ -127,13 +140,11 @@ fn skew_stiffness(most: Spring, least: Spring) -> F64 {
 pub fn Membrane.add_stiffness(self, shape: Shape, edit matrix: Matrix) {
   [most, least] = @springs(shape)
   (most_block, least_block, skewing) = (most.block(), least.block(), skew_stiffness(most, least))
-  skew_gradients =
-    arrays.map([0, 1, 2], k => most.span * least.levers[k] + least.span * most.levers[k])
   for j in 0..3 {
     for k in 0..=j {
       block = most_block * (most.levers[j] * most.levers[k])
         + least_block * (least.levers[j] * least.levers[k])
-        + outer(skew_gradients[j], skew_gradients[k]) * skewing
+        + outer(skew_gradient(most, least, j), skew_gradient(most, least, k)) * skewing
       matrix.add(@points[j], @points[k], block)
     }
   }
