@@ -240,7 +240,7 @@ test "a run stalls after 60 tries that don't lower the energy" {
 
 // Limp cloth that hardly stretches has over 60 failed tries on its long way down.
 test "tries that fail only make a stall if they're in a row" {
-  gauze = Fabric { density: 0.03, stretch: 1e5, bending: 1e-7 }
+  gauze = Fabric { density: 0.03, stretch: 1e7, bending: 1e-7 }
   upright = pinned(moved(grid(4, 4), p => vector(p.x, 0.0, p.y)), "1,2,6", gauze)
   expect solve(upright, Limits { ..usual, max_steps: 20_000 }).ending == :settled
 }
