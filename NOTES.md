@@ -5,10 +5,13 @@ None.
 
 ## Rules that must always hold
 1. The energy never rises from one accepted step to the next.
-2. A mesh with a collapsed or inside-out triangle is refused, and no accepted step makes one.
-3. A piece that could fall or spin is refused, and I'm told which one it is.
+2. A mesh with a collapsed or inside-out triangle is refused, and no step makes one, from the flat
+   pattern to the saved shape. If no such way to the places is found, the run is refused.
+3. A piece that could fall or spin is refused, and I'm told which one it is. That's judged by
+   where its pins are held.
 4. A run is only called settled if the forces on every free point balance.
-5. A pinned point never moves.
+5. A pinned point never moves: in every saved shape, settled or not, each pin is exactly at its
+   place, to the last digit.
 6. The pulls on the pins of a settled cloth add up to its weight: their sum, as a vector, is within
    1/10,000 of it, whatever the tolerance. That's for the whole cloth, and not for each piece.
 7. The same input always gives the same drape, even where the cloth could topple either way.
@@ -26,6 +29,10 @@ None.
 - The stretch energy may be more than springs, and is measured across whole triangles.
 - Cloth gives way when it's pushed. README.md's tablecloth settles by default in a few seconds at
   most, with every point of its hem at least 0.17 m below the table.
+- Ordinary curtains, swags and skirts get to their places, wherever the pattern lies and whichever
+  way it faces. Separate pieces may go different ways.
+- Gathered cloth hangs in folds, and doesn't just shrink.
+- Placing pins just where they lie gives the drape that `--pins` gives.
 - Weight and both stiffnesses have to be above zero.
 - If an option other than `--pins` is given twice, the last one counts.
 - In the input, a distance of up to 1/10,000 of a piece's size counts as none, in deciding whether
@@ -41,4 +48,5 @@ None.
 - A run has stalled after 60 tries in a row that don't lower the energy.
 - A shape only counts as toppling if it would tip over with more than 1/100 of the force that tips
   an upturned pendulum as long as the whole mesh. So a strip that's 0.2% too tall may be left standing.
-- A run replaces earlier results in its folder, but never its own mesh. A refused run leaves them.
+- A run replaces earlier results in its folder, but never its own mesh or file of places. A refused
+  run leaves them.
