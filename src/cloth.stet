@@ -4,7 +4,7 @@ import ./folding { Arms, Hinge }
 import ./geometry { Shape, Vector, vector }
 import ./mesh { Mesh, Side }
 import ./pattern { Pattern }
-import ./pins
+import ./pins { Pinning }
 import ./sparse { Matrix }
 import ./squashing { Facet }
 import ./stretching { Membrane }
@@ -23,7 +23,8 @@ pub data Fabric {
 pub type Cloth {
   pub readonly mesh: Mesh,
   pub readonly is_pinned: List<Bool>,
-  pub readonly weights: List<F64>,  // in newtons, for each point
+  pub readonly places: List<Vector>,  // where each point is held, if it's pinned
+  pub readonly weights: List<F64>,    // in newtons, for each point
   pub readonly membranes: List<Membrane>,
   pub readonly facets: List<Facet>,
   pub readonly hinges: List<Hinge>,
@@ -74,13 +75,15 @@ fn make_membrane(facet: Facet, fabric: Fabric) -> Membrane {
 }
 
 // Fails if the pins don't hold every piece.
-pub fn Cloth.new(flat: Pattern, take is_pinned: List<Bool>, fabric: Fabric) -> Cloth {
-  claim if succeeds { pins.hold_every_piece(flat, old is_pinned) }
+pub fn Cloth.new(flat: Pattern, pinning: Pinning, fabric: Fabric) -> Cloth {
+  claim if succeeds { pins.hold_every_piece(flat, pinning) }
   claim if succeeds {
-    identical(result.mesh, flat.mesh) and identical(result.is_pinned, old is_pinned)
+    identical(result.mesh, flat.mesh)
+      and identical(result.is_pinned, pinning.is_pinned)
+      and identical(result.places, pinning.places)
   }
 
-  pins.check(flat, is_pinned)
+  pins.check(flat, pinning)
   mesh = flat.mesh
   var hinges = List<Hinge>()
   for sides in mesh.edges() {
@@ -107,7 +110,16 @@ pub fn Cloth.new(flat: Pattern, take is_pinned: List<Bool>, fabric: Fabric) -> C
 
   facets = List.filled_by(mesh.triangles.size, triangle => make_facet(mesh, triangle, fabric))
   membranes = facets.map(facet => make_membrane(facet, fabric))
-  cloth = Cloth { mesh, is_pinned, weights: point_weights(mesh, fabric), membranes, facets, hinges }
+  cloth = Cloth {
+    mesh,
+    is_pinned: pinning.is_pinned,
+    places: pinning.places,
+    weights: point_weights(mesh, fabric),
+    membranes,
+    facets,
+    hinges,
+  }
+
   has_weight =
     cloth.weights.all(weight => weight >= F64.smallest_normal()) and cloth.weight().is_finite()
   if not (has_weight and cloth.energy(cloth.flat_shape()).total.is_finite()) { fail OutOfRange {} }

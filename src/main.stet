@@ -4,7 +4,7 @@ import io
 import ./cloth { Cloth, Fabric }
 import ./obj
 import ./pattern
-import ./pins
+import ./pins { Pinning }
 import ./report
 import ./solver { Drape, Limits }
 
@@ -73,8 +73,8 @@ spec fn is_as_given(cloth: Cloth, options: Options) -> Bool {
     path == options.mesh.path()
       and obj.parse(file) returns mesh
       and pattern.check(mesh) returns flat
-      and pins.parse(options.pins, mesh.points.size) returns is_pinned
-      and Cloth(flat, is_pinned, fabric) returns given
+      and pins.parse(options.pins, mesh.points.size) returns is_listed
+      and Cloth(flat, Pinning(mesh, is_listed), fabric) returns given
       and identical(cloth, given)
   }
 }
@@ -89,7 +89,7 @@ fn read_cloth(options: Options) -> Cloth uses files.read {
     bending: options.bending / 1e6,
   }
 
-  Cloth(flat, pins.parse(options.pins, flat.mesh.points.size), fabric)
+  Cloth(flat, Pinning(flat.mesh, pins.parse(options.pins, flat.mesh.points.size)), fabric)
 }
 
 spec fn has_written(file: Path, text: Str) -> Bool {

@@ -1,5 +1,5 @@
 // Reads the list of pins, and decides whether they hold every piece of the cloth.
-import ./geometry { negligible }
+import ./geometry { Vector, negligible }
 import ./mesh { Mesh }
 import ./pattern { Pattern }
 import ./pieces { Piece }
@@ -24,6 +24,28 @@ pub fn parse(lists: [Text], point_count: Size) -> List<Bool> {
   }
 
   is_pinned
+}
+
+// For each point, whether it's pinned, and if so, where.
+pub data Pinning { is_pinned: List<Bool>, places: List<Vector> }
+
+// Points that are only listed stay where they lie in the pattern.
+pub fn Pinning.new(mesh: Mesh, is_listed: [Bool], placed: Map<Size, Vector> = Map()) -> Pinning {
+  require is_listed.size == mesh.points.size
+
+  claim result.is_pinned.size == mesh.points.size and result.places.size == mesh.points.size
+  claim every point, lying in mesh.points {
+    if placed.get(point) is some(place) {
+      result.is_pinned[point] and identical(result.places[point], place)
+    } else {
+      result.is_pinned[point] == is_listed[point] and identical(result.places[point], lying)
+    }
+  }
+
+  Pinning {
+    is_pinned: List.filled_by(mesh.points.size, point => is_listed[point] or placed.has(point)),
+    places: List.filled_by(mesh.points.size, point => placed.get(point) else mesh.points[point]),
+  }
 }
 
 pub table Weakness | message: Str {
@@ -60,12 +82,12 @@ pub fn TooFewPins.message(self) -> Text {
   lines.join("\n")
 }
 
-fn distance(mesh: Mesh, a: Size, b: Size) -> F64 { (mesh.points[b] - mesh.points[a]).length() }
+fn distance(places: [Vector], a: Size, b: Size) -> F64 { (places[b] - places[a]).length() }
 
 // Whether c is farther from the line through a and b than rounding could explain.
-fn is_off_line(mesh: Mesh, piece_extent: F64, a: Size, b: Size, c: Size) -> Bool {
-  line = mesh.points[b] - mesh.points[a]
-  line.cross(mesh.points[c] - mesh.points[a]).length() > negligible * piece_extent * line.length()
+fn is_off_line(places: [Vector], piece_extent: F64, a: Size, b: Size, c: Size) -> Bool {
+  line = places[b] - places[a]
+  line.cross(places[c] - places[a]).length() > negligible * piece_extent * line.length()
 }
 
 spec fn is_a_pin(is_pinned: [Bool], point: Size) -> Bool { is_pinned.get(point) == true }
@@ -75,59 +97,61 @@ spec fn pins_of(piece: Piece, is_pinned: [Bool]) -> [Size] {
 }
 
 // Whether no pin is farther from a than b is. Rounding could tilt a line through two close pins.
-spec fn spans(mesh: Mesh, pins: [Size], a: Size, b: Size) -> Bool {
-  every pin in pins { not distance(mesh, a, pin) > distance(mesh, a, b) }
+spec fn spans(places: [Vector], pins: [Size], a: Size, b: Size) -> Bool {
+  every pin in pins { not distance(places, a, pin) > distance(places, a, b) }
 }
 
-spec fn is_held(mesh: Mesh, piece: Piece, is_pinned: [Bool]) -> Bool {
-  pins = pins_of(piece, is_pinned)
+spec fn is_held(mesh: Mesh, piece: Piece, pinning: Pinning) -> Bool {
+  pins = pins_of(piece, pinning.is_pinned)
   pins.size >= 3 and any b in pins {
-    spans(mesh, pins, pins[0], b)
-      and any c in pins { is_off_line(mesh, mesh.extent(piece.points), pins[0], b, c) }
+    spans(pinning.places, pins, pins[0], b) and any c in pins {
+      is_off_line(pinning.places, mesh.extent(piece.points), pins[0], b, c)
+    }
   }
 }
 
 // Whether what the user is told about a piece is true.
-spec fn has_weakness(mesh: Mesh, piece: Piece, is_pinned: [Bool], weakness: Weakness) -> Bool {
-  pins = pins_of(piece, is_pinned)
+spec fn has_weakness(mesh: Mesh, piece: Piece, pinning: Pinning, weakness: Weakness) -> Bool {
+  pins = pins_of(piece, pinning.is_pinned)
   match weakness {
     :no_pins => pins.size == 0
     :one_pin => pins.size == 1
     :two_pins => pins.size == 2
     :in_line => pins.size >= 3 and any b in pins {
-      spans(mesh, pins, pins[0], b) and every c in pins {
-        not is_off_line(mesh, mesh.extent(piece.points), pins[0], b, c)
+      spans(pinning.places, pins, pins[0], b) and every c in pins {
+        not is_off_line(pinning.places, mesh.extent(piece.points), pins[0], b, c)
       }
     }
   }
 }
 
-fn find_weakness(mesh: Mesh, piece: Piece, is_pinned: [Bool]) -> Weakness? {
+fn find_weakness(mesh: Mesh, piece: Piece, pinning: Pinning) -> Weakness? {
   claim match result {
-    none => is_held(mesh, piece, is_pinned)
-    some(weakness) => has_weakness(mesh, piece, is_pinned, weakness)
+    none => is_held(mesh, piece, pinning)
+    some(weakness) => has_weakness(mesh, piece, pinning, weakness)
   }
 
-  pins = piece.points.filter(point => is_pinned[point])
+  pins = piece.points.filter(point => pinning.is_pinned[point])
   if pins.size == 0 { return :no_pins }
   if pins.size == 1 { return :one_pin }
   if pins.size == 2 { return :two_pins }
 
   // The line is drawn through pins that are far apart, so that rounding can't tilt it.
   first = pins[0]
-  farthest = pins.max_by(pin => distance(mesh, first, pin)) else panic("there are three pins")
-  prove pins == pins_of(piece, is_pinned)
-  prove spans(mesh, pins, first, farthest)
+  farthest =
+    pins.max_by(pin => distance(pinning.places, first, pin)) else panic("there are three pins")
+  prove pins == pins_of(piece, pinning.is_pinned)
+  prove spans(pinning.places, pins, first, farthest)
   extent = mesh.extent(piece.points)
   for pin in pins {
-    if is_off_line(mesh, extent, first, farthest, pin) { return none }
+    if is_off_line(pinning.places, extent, first, farthest, pin) { return none }
   }
 
   :in_line
 }
 
-pub spec fn hold_every_piece(flat: Pattern, is_pinned: [Bool]) -> Bool {
-  every piece in flat.pieces { is_held(flat.mesh, piece, is_pinned) }
+pub spec fn hold_every_piece(flat: Pattern, pinning: Pinning) -> Bool {
+  every piece in flat.pieces { is_held(flat.mesh, piece, pinning) }
 }
 
 spec fn is_a_corner(mesh: Mesh, part: [Size], point: Size) -> Bool {
@@ -138,20 +162,22 @@ spec fn is_a_corner(mesh: Mesh, part: [Size], point: Size) -> Bool {
 
 // This doesn't mention the pieces: any triangles that aren't joined to the rest by an edge have
 // three different pins among their own corners.
-pub proof fn nothing_can_fall(flat: Pattern, is_pinned: [Bool], part: List<Size>) {
-  require hold_every_piece(flat, is_pinned), pieces.comes_away(flat.mesh.triangles, part)
+pub proof fn nothing_can_fall(flat: Pattern, pinning: Pinning, part: List<Size>) {
+  require hold_every_piece(flat, pinning), pieces.comes_away(flat.mesh.triangles, part)
   require part.size > 0, part[0] < flat.mesh.triangles.size
 
   claim any a: Size, b: Size, c: Size {
     a < b < c
-      and [a, b, c].all(point => is_a_pin(is_pinned, point) and is_a_corner(flat.mesh, part, point))
+      and [a, b, c].all(
+        point => is_a_pin(pinning.is_pinned, point) and is_a_corner(flat.mesh, part, point)
+      )
   }
 
   if flat.pieces.first_where(piece => piece.triangles.has(part[0])) is some(piece) {
     prove pieces.is_a_piece(flat.mesh.triangles, piece)
     prove every triangle in piece.triangles { part.has(triangle) }
     prove every point in piece.points { is_a_corner(flat.mesh, part, point) }
-    pins = pins_of(piece, is_pinned)
+    pins = pins_of(piece, pinning.is_pinned)
     prove pins.size >= 3
     prove every j in 0..piece.points.size {
       every i in 0..j { piece.points[i] < piece.points[j] }
@@ -162,26 +188,27 @@ pub proof fn nothing_can_fall(flat: Pattern, is_pinned: [Bool], part: List<Size>
 }
 
 // Fails with every piece that could fall or spin.
-pub fn check(flat: Pattern, is_pinned: [Bool]) {
-  require is_pinned.size == flat.mesh.points.size
+pub fn check(flat: Pattern, pinning: Pinning) {
+  require pinning.is_pinned.size == flat.mesh.points.size
+  require pinning.places.size == flat.mesh.points.size
 
-  claim if succeeds { hold_every_piece(flat, is_pinned) }
+  claim if succeeds { hold_every_piece(flat, pinning) }
 
   // A refusal names every piece that isn't held, and what it says of each is true.
   claim if fails TooFewPins { loose } {
     loose.size > 0
       and (every number, piece in flat.pieces {
-        is_held(flat.mesh, piece, is_pinned) or loose.any(named => named.number == number)
+        is_held(flat.mesh, piece, pinning) or loose.any(named => named.number == number)
       })
       and every named in loose {
         flat.pieces.get(named.number) == named.piece
-          and has_weakness(flat.mesh, named.piece, is_pinned, named.weakness)
+          and has_weakness(flat.mesh, named.piece, pinning, named.weakness)
       }
   }
 
   var loose = List<LoosePiece>()
   for number, piece in flat.pieces {
-    if find_weakness(flat.mesh, piece, is_pinned) is some(weakness) {
+    if find_weakness(flat.mesh, piece, pinning) is some(weakness) {
       loose.push(LoosePiece { number, piece, weakness })
     }
   }

@@ -3,9 +3,9 @@ import ./pattern
 import ./swatches { beside, grid, moved, tilted }
 
 // Returns the number and the weakness of each piece that's refused.
-fn weaknesses(mesh: Mesh, list: Str) -> List<(Size, Weakness)> {
-  (flat, is_pinned) = (pattern.check(mesh), parse([list], mesh.points.size))
-  check(flat, is_pinned) catch e { return e.loose.map(loose => (loose.number, loose.weakness)) }
+fn weaknesses(mesh: Mesh, list: Str, placed: Map<Size, Vector> = Map()) -> List<(Size, Weakness)> {
+  (flat, pinning) = (pattern.check(mesh), Pinning(mesh, parse([list], mesh.points.size), placed))
+  check(flat, pinning) catch e { return e.loose.map(loose => (loose.number, loose.weakness)) }
   []
 }
 
@@ -68,4 +68,13 @@ test "pins are in line unless one is more than 1/10,000 of the piece's size off 
   sheet.points[1] = vector(0.001, offset, 0.0)
   loose = weaknesses(beside(tilted(sheet, each(0.0, 90.0)), grid(1, 1, 3.0)), "1-4,21-23")
   expect loose == if is_in_line { [(0, :in_line)] } else { [] }
+}
+
+test "pins are judged where they're held, and not where they lie" {
+  sheet = grid(2, 2)
+  expect weaknesses(sheet, "1,3", Map.of_pairs([(1, vector(0.1, 0.0, 0.05))])) == []
+  expect weaknesses(sheet, "1,3,5", Map.of_pairs([(4, vector(0.1, 0.0, 0.0))])) == [(0, :in_line)]
+
+  one_hook = Map.of([0, 2, 4], point => (Size(point), vector(0.0, 0.0, 2.0)))
+  expect weaknesses(sheet, "", one_hook) == [(0, :in_line)]
 }

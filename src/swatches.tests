@@ -4,7 +4,7 @@ import ./cloth { Cloth, Fabric }
 import ./geometry { Vector, vector }
 import ./mesh { Mesh }
 import ./pattern
-import ./pins
+import ./pins { Pinning }
 
 // A level sheet of squares that are each cut in two. Its points are numbered row by row, along x.
 pub fn grid(columns: Size, rows: Size, cell: F64 = 0.1) -> Mesh {
@@ -62,7 +62,7 @@ pub fn Figures.fabric(self) -> Fabric {
 }
 
 pub fn pinned(mesh: Mesh, list: Str, fabric: Fabric = cotton) -> Cloth {
-  Cloth(pattern.check(mesh), pins.parse([list], mesh.points.size), fabric)
+  Cloth(pattern.check(mesh), Pinning(mesh, pins.parse([list], mesh.points.size)), fabric)
 }
 
 // Lists some of a mesh's points, as `--pins` takes them.
