@@ -29,6 +29,7 @@ pub type Cloth {
   pub readonly facets: List<Facet>,
   pub readonly hinges: List<Hinge>,
 }
+  claim @is_pinned.size == @mesh.points.size and @places.size == @mesh.points.size
 
 // In joules, and zero for the flat pattern. The total is summed exactly and rounded once, so that
 // rounding doesn't make a small fall look like a rise.
@@ -127,6 +128,23 @@ pub fn Cloth.new(flat: Pattern, pinning: Pinning, fabric: Fabric) -> Cloth {
 }
 
 pub fn Cloth.flat_shape(self) -> List<Vector> { List.filled(@is_pinned.size, Vector.zero()) }
+
+// How far a pin has to move from the flat pattern.
+pub fn Cloth.travel(self, pin: Size) -> Vector { @places[pin] - @mesh.points[pin] }
+
+pub fn Cloth.is_at_places(self, shape: Shape) -> Bool {
+  require shape.size == @is_pinned.size
+
+  claim result == every point in 0..shape.size {
+    if @is_pinned[point] { shape[point] == @places[point] - @mesh.points[point] }
+  }
+
+  for point, is_pinned in @is_pinned {
+    if is_pinned and shape[point] != @travel(point) { return false }
+  }
+
+  true
+}
 
 pub fn Cloth.energy(self, shape: Shape) -> Energy {
   var height = math.ExactSum.new(), stretch = math.ExactSum.new(), bending = math.ExactSum.new()

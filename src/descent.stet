@@ -3,11 +3,12 @@
 import ./cloth { Cloth, Energy }
 import ./geometry { Vector }
 import ./inversion
+import ./route { Route }
 
 pub type Descent {
   pub readonly cloth: Cloth,
   pub readonly shape: List<Vector>,
-  pub readonly history: List<Energy>,  // the flat pattern's energy, and then each step's
+  pub readonly history: List<Energy>,  // the energy at step 0, and then after each step
 }
   claim @history.size > 0 and @shape.size == @cloth.is_pinned.size
 
@@ -15,9 +16,11 @@ pub type Descent {
   claim every step in 1..@history.size { @history[step].total <= @history[step - 1].total }
   claim identical(@history[@history.size - 1], @cloth.energy(@shape))
 
-  // A pinned point never moves.
+  // A pinned point never moves from its place.
   claim every point in 0..@shape.size {
-    if @cloth.is_pinned[point] { @shape[point] == Vector.zero() }
+    if @cloth.is_pinned[point] {
+      @shape[point] == @cloth.places[point] - @cloth.mesh.points[point]
+    }
   }
 
   // The shape only changes by a step that inverts nothing.
@@ -28,11 +31,14 @@ pub type Descent {
 
 pub type Verdict = accepted | energy_rises | inverts(triangle: Size)
 
-pub fn Descent.new(take cloth: Cloth) -> Descent {
-  // A run starts from the pattern as it lies, so every other shape is reached by checked steps.
-  claim result.history.size == 1 and every offset in result.shape { offset == Vector.zero() }
+pub fn Descent.new(route: Route) -> Descent {
+  require route.shape.size == route.cloth.is_pinned.size, route.cloth.is_at_places(route.shape)
 
-  shape = cloth.flat_shape()
+  // A run starts where a route ends, so every shape is reached from the pattern by checked steps.
+  claim result.history.size == 1
+  claim identical(result.cloth, route.cloth) and identical(result.shape, route.shape)
+
+  Route { cloth, shape } = route
   Descent { history: [cloth.energy(shape)], shape, cloth }
 }
 
@@ -53,7 +59,7 @@ pub fn Descent.try_step(edit self, step: [Vector]) -> Verdict {
   }
 
   next = List.filled_by(@shape.size, point => {
-    if @cloth.is_pinned[point] { Vector.zero() } else { @shape[point] + step[point] }
+    if @cloth.is_pinned[point] { @shape[point] } else { @shape[point] + step[point] }
   })
 
   if inversion.find(@cloth, @shape, next) is some(triangle) { return :inverts(triangle) }

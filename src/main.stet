@@ -2,10 +2,12 @@
 import cli
 import io
 import ./cloth { Cloth, Fabric }
+import ./hanging
 import ./obj
 import ./pattern
 import ./pins { Pinning }
 import ./report
+import ./route
 import ./solver { Drape, Limits }
 
 type Positive = F64 where it > 0.0, "must be above 0"
@@ -48,9 +50,10 @@ fn Output.path(self, folder: Path) -> Path { "{folder}/{@file}" }
 claim never uses files except [files.read, io.make_folders, save]
 
 // The solver is only ever given the cloth and the limits that the command line asks for.
-claim before solver.solve(cloth, limits) {
+claim before solver.solve(start, limits) {
   any cli.read<Options>(_, _, _, _, _) returned options {
-    is_as_given(cloth, options)
+    is_as_given(start.cloth, options)
+      and start.history.size == 1
       and identical(limits.tolerance, options.tolerance)
       and limits.max_steps == options.max_steps
   }
@@ -147,7 +150,7 @@ fn run(options: Options) -> u8 {
 
   claim if result == 2 { save never called }
 
-  pinned = read_cloth(options) catch e {
+  start = hanging.hang(read_cloth(options)) catch e {
     message = match e {
       io.Error(error) => "{error}"
       obj.BadLine(line) => "line {line.number} of the mesh: {line.mistake.message}"
@@ -155,6 +158,7 @@ fn run(options: Options) -> u8 {
       pins.BadPin(pin) => pin.message()
       pins.TooFewPins(pieces) => pieces.message()
       cloth.OutOfRange(_) => "the fabric's figures are too large or too small to compute with"
+      route.Blocked(blocked) => blocked.message()
     }
 
     return complain(exit_refused, message)
@@ -170,7 +174,7 @@ fn run(options: Options) -> u8 {
   }
 
   limits = Limits { tolerance: options.tolerance, max_steps: options.max_steps }
-  drape = solver.solve(pinned, limits)
+  drape = solver.solve(start, limits)
   save(folder, drape) catch e {
     return complain(exit_not_saved, "can't save the results: {e}")
   }

@@ -1,4 +1,5 @@
 // Puts a finished run into words and tables.
+import ./geometry { Vector }
 import ./mesh { Mesh }
 import ./obj
 import ./solver { Drape, Ending }
@@ -54,16 +55,25 @@ fn draped_mesh(drape: Drape) -> Mesh {
   spec flat = drape.descent.cloth.mesh
   claim result.triangles == flat.triangles and result.points.size == flat.points.size
 
-  // A pin is saved exactly where it was given.
-  claim every point, place in flat.points {
+  // A pin is saved exactly at its place.
+  claim every point, place in drape.descent.cloth.places {
     if drape.descent.cloth.is_pinned.get(point) == true and place.is_finite() {
       result.points[point] == place
     }
   }
 
-  mesh = drape.descent.cloth.mesh
-  points = List.filled_by(mesh.points.size, at => mesh.points[at] + drape.descent.shape[at])
-  Mesh { ..mesh, points }
+  // Adding a pin's travel to the pattern could miss its place by a last digit. Adding zero turns -0
+  // into 0, as it does for any other point.
+  cloth = drape.descent.cloth
+  points = List.filled_by(cloth.mesh.points.size, point => {
+    if cloth.is_pinned[point] {
+      cloth.places[point] + Vector.zero()
+    } else {
+      cloth.mesh.points[point] + drape.descent.shape[point]
+    }
+  })
+
+  Mesh { ..cloth.mesh, points }
 }
 
 pub fn shape(drape: Drape) -> Text {

@@ -1,4 +1,5 @@
 import ./geometry { vector }
+import ./hanging { hang }
 import ./solver { Limits }
 import ./swatches { cotton, grid, jelly, moved, pinned, tilted, uneven_grid }
 import ./cloth { Fabric }
@@ -6,7 +7,7 @@ import ./cloth { Fabric }
 // It's cut short, and has no symmetry, so no two of its figures are alike.
 fn lopsided() -> Drape {
   cloth = pinned(tilted(uneven_grid(2, 2, 1), 20.0), "1,2,4", jelly)
-  solver.solve(cloth, Limits { tolerance: 1e-3, max_steps: 2 })
+  solver.solve(hang(cloth), Limits { tolerance: 1e-3, max_steps: 2 })
 }
 
 fn rows(table: Str) -> List<List<F64>> {
@@ -53,6 +54,6 @@ test "each part of the energy is under its heading" {
 test "a stall names its triangle as the mesh's file counts it" {
   syrup = Fabric { ..cotton, stretch: 1e-30, bending: 1e-30 }
   upright = pinned(moved(grid(1, 1), p => vector(p.x, 0.0, p.y)), "1-3", syrup)
-  drape = solver.solve(upright, Limits { tolerance: 1e-4, max_steps: 2000 })
+  drape = solver.solve(hang(upright), Limits { tolerance: 1e-4, max_steps: 2000 })
   expect headline(drape).ends_with(" steps: going any lower would invert triangle 2")
 }

@@ -94,16 +94,18 @@ fn Search.topple(edit self, edit descent: Descent, motion: [Vector], forces: [Ve
 
 // The same input always gives the same drape, so this may not read the clock, a fresh random number
 // or the count of cores.
-pub fn solve(take cloth: Cloth, limits: Limits) -> Drape uses nothing {
-  claim identical(result.descent.cloth, old cloth) and identical(result.tolerance, limits.tolerance)
+pub fn solve(take start: Descent, limits: Limits) -> Drape uses nothing {
+  claim identical(result.descent.cloth, (old start).cloth)
+    and identical(result.tolerance, limits.tolerance)
 
   // A shape that's balanced is only called settled once it has passed the test for toppling.
   claim if result.ending is :settled {
     any stability.assess(tested, _, _) returned :stable { identical(tested, result.descent) }
   }
 
-  var search = Search(cloth), descent = Descent(cloth), rounds = 0, idle_rounds = 0
-  fronts = dissection.plan(cloth.stiffness(descent.shape), cloth.mesh.points, cloth.free_points())
+  cloth = start.cloth
+  fronts = dissection.plan(cloth.stiffness(start.shape), cloth.mesh.points, cloth.free_points())
+  var search = Search(cloth), descent = start, rounds = 0, idle_rounds = 0
   tolerance = limits.tolerance
   loop {
     rounds += 1

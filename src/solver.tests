@@ -1,5 +1,6 @@
 import ./cloth { Fabric }
 import ./geometry { vector }
+import ./hanging { hang }
 import ./mesh { Mesh }
 import ./swatches {
   Figures, Layout, beside, cotton, grid, moved, pinned, points_where, rectangle, tilted,
@@ -9,7 +10,7 @@ import ./swatches {
 const usual = Limits { tolerance: 1e-4, max_steps: 2000 }
 
 fn settle(take cloth: Cloth) -> Drape {
-  drape = solve(cloth, usual)
+  drape = solve(hang(cloth), usual)
   expect drape.ending == :settled
   drape
 }
@@ -191,7 +192,7 @@ test "a cloth hangs down all around a round table, without stretching to do so" 
 test "any pinned swatch settles, and its pins carry its weight" (seed: u16, extra_pin: u8) {
   mesh = tilted(uneven_grid(3, 3, seed), F64(seed % 360))
   limits = Limits { ..usual, tolerance: each(1e-4, 0.999) }
-  drape = solve(pinned(mesh, "1,2,5,{extra_pin % 16 + 1}"), limits)
+  drape = solve(hang(pinned(mesh, "1,2,5,{extra_pin % 16 + 1}")), limits)
   expect drape.ending == :settled
 
   cloth = drape.descent.cloth
@@ -221,12 +222,12 @@ test "cloth that's pinned everywhere is settled as it is" {
 
 test "a run that's cut short isn't settled" {
   max_steps = each(0, 3)
-  drape = solve(pinned(grid(2, 2), "1,2,4"), Limits { ..usual, max_steps })
+  drape = solve(hang(pinned(grid(2, 2), "1,2,4")), Limits { ..usual, max_steps })
   expect drape.ending == :out_of_steps and drape.descent.steps() == max_steps
 }
 
 test "a run stalls if rounding keeps it from its tolerance" {
-  drape = solve(pinned(grid(2, 2), "1,2,4"), Limits { ..usual, tolerance: 1e-30 })
+  drape = solve(hang(pinned(grid(2, 2), "1,2,4")), Limits { ..usual, tolerance: 1e-30 })
   expect drape.ending == :stalled(none)
 }
 
@@ -234,7 +235,7 @@ test "a run stalls if rounding keeps it from its tolerance" {
 // it.
 test "a run stalls after 60 tries that don't lower the energy" {
   cloth = pinned(uneven_grid(2, 2, 1), "1,2,4", Fabric { ..cotton, density: 1e-200 })
-  drape = solve(cloth, Limits { ..usual, tolerance: 1e-30 })
+  drape = solve(hang(cloth), Limits { ..usual, tolerance: 1e-30 })
   expect drape.ending == :stalled(none) and drape.descent.steps() == 60
 }
 
@@ -242,11 +243,11 @@ test "a run stalls after 60 tries that don't lower the energy" {
 test "tries that fail only make a stall if they're in a row" {
   gauze = Fabric { density: 0.03, stretch: 1e7, bending: 1e-7 }
   upright = pinned(moved(grid(4, 4), p => vector(p.x, 0.0, p.y)), "1,2,6", gauze)
-  expect solve(upright, Limits { ..usual, max_steps: 20_000 }).ending == :settled
+  expect solve(hang(upright), Limits { ..usual, max_steps: 20_000 }).ending == :settled
 }
 
 test "a run stalls, and names the triangle, if the cloth is too weak to keep its triangles whole" {
   syrup = Fabric { ..cotton, stretch: 1e-30, bending: 1e-30 }
   upright = moved(grid(1, 1), p => vector(p.x, 0.0, p.y))
-  expect solve(pinned(upright, "1-3", syrup), usual).ending == :stalled(1)
+  expect solve(hang(pinned(upright, "1-3", syrup)), usual).ending == :stalled(1)
 }

@@ -65,6 +65,16 @@ pub fn pinned(mesh: Mesh, list: Str, fabric: Fabric = cotton) -> Cloth {
   Cloth(pattern.check(mesh), Pinning(mesh, pins.parse([list], mesh.points.size)), fabric)
 }
 
+// Pins each point that's given a place.
+pub fn placed(mesh: Mesh, place_of: fn(Vector) -> Vector?, fabric: Fabric = cotton) -> Cloth {
+  var places = Map<Size, Vector>()
+  for point, lying in mesh.points {
+    if place_of(lying) is some(place) { places[point] = place }
+  }
+
+  Cloth(pattern.check(mesh), Pinning(mesh, List.filled(mesh.points.size, false), places), fabric)
+}
+
 // Lists some of a mesh's points, as `--pins` takes them.
 pub fn points_where(mesh: Mesh, is_chosen: fn(Vector) -> Bool) -> Text {
   var numbers = List<Text>()
