@@ -1,7 +1,7 @@
 // A pinned pattern of some fabric, with its energy and forces in any shape.
 import math
 import ./folding { Arms, Hinge }
-import ./geometry { Shape, Vector, vector }
+import ./geometry { Shape, Vector, negligible, vector }
 import ./mesh { Mesh, Side }
 import ./pattern { Pattern }
 import ./pins { Pinning }
@@ -37,6 +37,19 @@ pub data Energy { total: F64, gravity: F64, stretch: F64, bending: F64 }
 
 // The fabric's figures would overflow a float on this mesh, or leave a point with no weight.
 pub data OutOfRange {}
+
+pub data TooFar { point: Size }
+
+// Shapes are measured from the pattern, so if a pin went far enough, rounding would distort its
+// triangles, and those that were saved wouldn't be the ones that were checked.
+fn check_travel(mesh: Mesh, places: [Vector]) {
+  for triangle, corners in mesh.triangles {
+    for point in corners {
+      rounding = F64.epsilon() * (places[point] - mesh.points[point]).length()
+      if rounding > negligible * mesh.least_height(triangle) { fail TooFar { point } }
+    }
+  }
+}
 
 // Each point carries a third of each triangle that it's a corner of.
 fn point_weights(mesh: Mesh, fabric: Fabric) -> List<F64> {
@@ -84,6 +97,7 @@ pub fn Cloth.new(flat: Pattern, pinning: Pinning, fabric: Fabric) -> Cloth {
       and identical(result.places, pinning.places)
   }
 
+  check_travel(flat.mesh, pinning.places)
   pins.check(flat, pinning)
   mesh = flat.mesh
   var hinges = List<Hinge>()

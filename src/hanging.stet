@@ -1,5 +1,5 @@
 // Takes the cloth from the flat pattern to a shape that has every pin at its place.
-import ./cloth { Cloth }
+import ./cloth { Cloth, OutOfRange }
 import ./descent { Descent }
 import ./parts { Part }
 import ./route { Route }
@@ -40,5 +40,7 @@ pub fn hang(take cloth: Cloth) -> Descent uses nothing {
     fasten(edit route)
   }
 
-  Descent(route)
+  start = Descent(route)
+  if not start.energy().is_finite() { fail OutOfRange {} }
+  start
 }

@@ -6,6 +6,7 @@ import ./hanging
 import ./obj
 import ./pattern
 import ./pins { Pinning }
+import ./places
 import ./report
 import ./route
 import ./solver { Drape, Limits }
@@ -14,22 +15,23 @@ type Positive = F64 where it > 0.0, "must be above 0"
 type Fraction = F64 where 0.0 < it < 1.0, "must be between 0 and 1"
 
 // What followed each `--pins`. A field that's just a Text would keep only the last.
-type PinLists = List<Text> where it.size > 0
+type PinLists = List<Text>
 
 // Computes how pinned cloth hangs.
 data Options {
   mesh: cli.File,              // the flat cloth, as an OBJ file of triangles, in meters with z up
   pins: PinLists,              // the points that stay in place, counted from 1, as in 1,5,9-12
+  places: cli.File?,           // where pins go, as a CSV file of point,x,y,z in meters
   weight: Positive,            // the fabric's weight, in grams per square meter
   stretch: Positive,           // its stretch stiffness, in newtons per meter
   bending: Positive,           // its bending stiffness, in micronewton meters
   out: cli.File,               // the folder for the results
   tolerance: Fraction = 1e-4,  // the net force allowed on a free point, as a fraction of its weight
   max_steps: Size = 20_000,    // give up after this many steps
-}
+} where pins.size > 0 or places is not none, "--pins is needed"
 
 Options is cli.Cli {
-  mesh as "MESH", pins as "--pins POINTS", out as "--out FOLDER"
+  mesh as "MESH", pins as "--pins POINTS", places as "--places FILE", out as "--out FOLDER"
 }
 
 const exit_settled: u8 = 0
@@ -64,7 +66,7 @@ fn complain(exit_code: u8, message: Str) -> u8 {
   exit_code
 }
 
-// Whether a cloth is the one that the options and their mesh file describe.
+// Whether a cloth is the one that the options and their files describe.
 spec fn is_as_given(cloth: Cloth, options: Options) -> Bool {
   fabric = Fabric {
     density: options.weight / 1000.0,
@@ -77,8 +79,16 @@ spec fn is_as_given(cloth: Cloth, options: Options) -> Bool {
       and obj.parse(file) returns mesh
       and pattern.check(mesh) returns flat
       and pins.parse(options.pins, mesh.points.size) returns is_listed
-      and Cloth(flat, Pinning(mesh, is_listed), fabric) returns given
-      and identical(cloth, given)
+      and match options.places {
+        none =>
+          Cloth(flat, Pinning(mesh, is_listed), fabric) returns given and identical(cloth, given)
+        some(named) => any io.read(places_path, _) returned places_file {
+          places_path == named.path()
+            and places.parse(places_file, mesh.points.size) returns placed
+            and Cloth(flat, Pinning(mesh, is_listed, placed), fabric) returns given
+            and identical(cloth, given)
+        }
+      }
   }
 }
 
@@ -92,7 +102,10 @@ fn read_cloth(options: Options) -> Cloth uses files.read {
     bending: options.bending / 1e6,
   }
 
-  Cloth(flat, Pinning(flat.mesh, pins.parse(options.pins, flat.mesh.points.size)), fabric)
+  is_listed = pins.parse(options.pins, flat.mesh.points.size)
+  file = options.places else return Cloth(flat, Pinning(flat.mesh, is_listed), fabric)
+  placed = places.parse(io.read(file.path()), flat.mesh.points.size)
+  Cloth(flat, Pinning(flat.mesh, is_listed, placed), fabric)
 }
 
 spec fn has_written(file: Path, text: Str) -> Bool {
@@ -121,11 +134,17 @@ fn save(folder: Path, drape: Drape) {
   io.save(Output.summary.path(folder), report.summary(drape))
 }
 
+fn is_a_result(folder: Path, input: Path) -> Bool {
+  Output.all.any(output => io.is_same_file(output.path(folder), input))
+}
+
 // Makes the folder before the run, so that a mistake in its name doesn't waste the run. Returns
-// false if a result would replace the mesh.
-fn prepare_folder(folder: Path, mesh: Path) -> Bool {
+// the input that a result would replace, if any.
+fn prepare_folder(folder: Path, options: Options) -> Text? {
   io.make_folders(folder)
-  not Output.all.any(output => io.is_same_file(output.path(folder), mesh))
+  if is_a_result(folder, options.mesh.path()) { return "the mesh" }
+  if options.places is some(file) and is_a_result(folder, file.path()) { return "the places" }
+  none
 }
 
 // Whether there was just one run, which ended in this way and was saved where the user asked.
@@ -156,8 +175,14 @@ fn run(options: Options) -> u8 {
       obj.BadLine(line) => "line {line.number} of the mesh: {line.mistake.message}"
       pattern.Flaw(flaw) => flaw.message()
       pins.BadPin(pin) => pin.message()
+      places.BadRow(row) => {
+        file = options.places else panic("it has been read")
+        "line {row.line} of {file.text()}: {row.mistake.message()}"
+      }
       pins.TooFewPins(pieces) => pieces.message()
       cloth.OutOfRange(_) => "the fabric's figures are too large or too small to compute with"
+      cloth.TooFar(far) =>
+        "point {far.point + 1} is placed too far from the pattern to compute with"
       route.Blocked(blocked) => blocked.message()
     }
 
@@ -165,12 +190,12 @@ fn run(options: Options) -> u8 {
   }
 
   folder = options.out.path()
-  is_apart = prepare_folder(folder, options.mesh.path()) catch e {
+  endangered = prepare_folder(folder, options) catch e {
     return complain(exit_not_saved, "can't save the results: {e}")
   }
 
-  if not is_apart {
-    return complain(exit_refused, "the results would replace the mesh")
+  if endangered is some(input) {
+    return complain(exit_refused, "the results would replace {input}")
   }
 
   limits = Limits { tolerance: options.tolerance, max_steps: options.max_steps }

@@ -1,6 +1,7 @@
 // These tests run the real main on a simulated machine.
 import server/scenarios { CommandResult, check_concurrent, read_file, run_command, write_file }
 import ./geometry { vector }
+import ./mesh { Mesh }
 import ./swatches
 
 const square = "v 0 0 0\nv 0.1 0 0\nv 0 0.1 0\nv 0.1 0.1 0\nf 1 2 3\nf 2 4 3\n"
@@ -275,6 +276,117 @@ test "doesn't replace the mesh, or hide that it couldn't save" with scenarios {
 
     run = run_command("in.obj --pins 1-3 {cotton} --out {name}")
     expect run.exit_code == 3 and run.stdout == "" and run.stderr.contains("can't save")
+  })
+}
+
+const with_places = "in.obj --places places.csv {cotton} --out o"
+
+fn write_places(rows: Str) { write_file("places.csv", "point,x,y,z\n{rows}") }
+
+fn saved_shape() -> Mesh { obj.parse(saved(:shape) else panic("it wasn't saved")) }
+
+test "each pin is saved exactly at its place, settled or not" (seed: u16) with scenarios {
+  sheet = swatches.moved(swatches.grid(2, 2), p => p + vector(0.3, -7.0, 0.7))
+  nudges = swatches.noise(4, seed, 0.01)
+  hooks = List.filled_by(4, pin => swatches.grid(2, 2).points[pin] + nudges[pin])
+  rows = List.filled_by(4, pin => "{pin + 1},{hooks[pin].x},{hooks[pin].y},{hooks[pin].z}")
+  (max_steps, exit_code) = each((0, 1), (1, 1), (2000, 0))
+  with_mesh(obj.format(sheet), () => {
+    write_places(rows.join("\n"))
+    expect run_command("{with_places} --max-steps {max_steps}").exit_code == exit_code
+    expect saved_shape().points[..4] == hooks
+    expect table_of(:pulls).map(row => row[0]) == [1.0, 2.0, 3.0, 4.0]
+
+    // By step 0, the cloth has been lowered by about 0.7 m.
+    history = table_of(:history)
+    expect (history[0][2] / (0.04 * 0.15 * 9.80665)).is_near(-0.7, 0.1)
+    for step in 1..history.size { expect history[step][1] <= history[step - 1][1] }
+    if exit_code == 1 { expect history.size == max_steps + 1 }
+  })
+}
+
+test "placing pins just where they lie gives the drape that --pins gives" with scenarios {
+  with_mesh(square.replace("v 0 0 0", "v -0 0 -0"), () => {
+    expect run_command(usual).exit_code == 0
+    by_pins = all_saved()
+    write_places("3,0,0.1,0\n1,0,-0,-0\n2,0.1,0,0\n")
+    expect run_command(with_places).exit_code == 0 and all_saved()[..3] == by_pins[..3]
+    expect (saved(:shape) else "").contains("\nv 0 0 0\n")
+  })
+}
+
+test "listed pins stay where they lie, unless they're placed" with scenarios {
+  with_mesh(square, () => {
+    write_places("3,0,0,-0.1\n")
+    expect run_command("{with_places} --pins 1-3").exit_code == 0
+    expect (saved(:shape) else "").contains("\nv 0 0 0\nv 0.1 0 0\nv 0 0 -0.1\n")
+  })
+}
+
+test "needs pins or places" with scenarios {
+  with_mesh(
+    square,
+    () => expect_refusal("in.obj {cotton} --out o", "--pins is needed (see --help)"),
+  )
+}
+
+test "hooks on a straight rail are too few, until one returns to the wall" with scenarios {
+  with_mesh(obj.format(swatches.grid(3, 2)), () => {
+    write_places("1,0,0,2\n6,0.08,0,2\n4,0.2,0,2\n")
+    expect_refusal(with_places, """
+      too few pins: each piece needs three that aren't in one line
+        piece 1 has all its pins in one line, so it could spin about that line (triangles 1-12; points 1-12)
+      """)
+
+    write_places("1,0,0,2\n2,0.08,0,2\n3,0.16,0,2\n4,0.16,0.08,2\n")
+    expect run_command(with_places).exit_code == 0
+  })
+}
+
+// A square with a fifth point in its middle.
+const quincunx =
+  "v 0 0 0\nv 0.2 0 0\nv 0.2 0.2 0\nv 0 0.2 0\nv 0.1 0.1 0\nf 1 2 5\nf 2 3 5\nf 3 4 5\nf 4 1 5\n"
+
+test "refuses a middle point that's placed outside the four around it" with scenarios {
+  with_mesh(quincunx, () => {
+    write_places("5,0.3,0.1,0\n")
+    expect_refusal(
+      "{with_places} --pins 1-4",
+      "found no way to bring the pins to their places without inverting triangle 2",
+    )
+  })
+}
+
+test "refuses places that it can't read" with scenarios {
+  with_mesh(quincunx, () => {
+    expect_refusal(with_places, "\"places.csv\": no such file or folder")
+    write_places("1,0,0,1\n2,0.2,0,1\n3,0.2,0.2,1\n2,0.2,0,1\n")
+    expect_refusal(with_places, "line 5 of places.csv: point 2 is listed twice")
+  })
+}
+
+test "refuses places that floats can't cope with" with scenarios {
+  with_mesh(square, () => {
+    write_places("1,0,0,0\n2,{each("1e15", "-1.7e308")},0,0\n3,0,0.1,0\n")
+    expect_refusal(with_places, "point 2 is placed too far from the pattern to compute with")
+
+    write_places("1,0,0,1e6\n2,0.1,0,1e6\n3,0,0.1,1e6\n")
+    expect_refusal(
+      with_places.replace("150", "1e308"),
+      "the fabric's figures are too large or too small to compute with",
+    )
+  })
+}
+
+test "doesn't replace the places" with scenarios {
+  with_mesh(square, () => {
+    (name, file) = (each(Output.all).file, "point,x,y,z\n1,0,0,0\n")
+    write_file(name, file)
+    expect_refusal(
+      "in.obj --pins 1-3 --places {name} {cotton} --out .",
+      "the results would replace the places",
+    )
+    expect read_file(name) == file
   })
 }
 

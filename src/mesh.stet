@@ -41,6 +41,16 @@ pub fn Mesh.area_vector(self, triangle: Size) -> Vector {
   geometry.area_vector(b - a, c - a)
 }
 
+pub fn Mesh.longest_side(self, triangle: Size) -> F64 {
+  (a, b, c) = @corners(triangle)
+  max((b - a).length(), max((c - b).length(), (a - c).length()))
+}
+
+// Returns a triangle's height above its longest side.
+pub fn Mesh.least_height(self, triangle: Size) -> F64 {
+  2.0 * @area_vector(triangle).length() / @longest_side(triangle)
+}
+
 // Returns the diagonal of the box around these points.
 pub fn Mesh.extent(self, points: [Size]) -> F64 {
   var low = @points[points[0]], high = low

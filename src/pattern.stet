@@ -32,14 +32,9 @@ pub type Pattern { pub readonly mesh: Mesh, pub readonly pieces: List<Piece> }
   claim every triangle in 0..@mesh.triangles.size { has_height(@mesh, triangle) }
   claim every piece in @pieces { is_flat_and_face_up(@mesh, piece) }
 
-fn longest_side(mesh: Mesh, triangle: Size) -> F64 {
-  (a, b, c) = mesh.corners(triangle)
-  max((b - a).length(), max((c - b).length(), (a - c).length()))
-}
-
 // A triangle has collapsed if its height is negligible beside its longest side.
 fn has_height(mesh: Mesh, triangle: Size) -> Bool {
-  base = longest_side(mesh, triangle)
+  base = mesh.longest_side(triangle)
   2.0 * mesh.area_vector(triangle).length() > negligible * base * base
 }
 
@@ -50,7 +45,7 @@ fn check_triangles(mesh: Mesh) {
 
   for triangle in 0..mesh.triangles.size {
     // Measuring an area takes the fourth power of a length, which has to fit in a float.
-    base = longest_side(mesh, triangle)
+    base = mesh.longest_side(triangle)
     if base > 1e70 or 0.0 < base < 1e-70 { fail Flaw.out_of_range(triangle) }
     if not has_height(mesh, triangle) { fail Flaw.collapsed(triangle) }
   }
