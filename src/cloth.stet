@@ -219,6 +219,24 @@ pub fn Cloth.is_balanced(self, forces: [Vector], tolerance: F64) -> Bool {
   true
 }
 
+// Bounds the strain that could come just from rounding the coordinates of a triangle's corners.
+fn Cloth.strain_error(self, shape: Shape, triangle: Size) -> F64 {
+  reach =
+    @mesh.triangles[triangle].sum(point => @mesh.points[point].length() + shape[point].length())
+  4.0 * F64.epsilon() * reach / @mesh.least_height(triangle)
+}
+
+// Returns the largest strain and the lowest triangle that has it, or none if no strain is above
+// zero. Rounding error neither counts as strain nor breaks a tie.
+pub fn Cloth.greatest_strain(self, shape: Shape) -> (F64, Size)? {
+  strains = @membranes.map(membrane => membrane.strain(shape))
+  errors = List.filled_by(strains.size, triangle => @strain_error(shape, triangle))
+  stretched = List.filled_by(strains.size, at => Size(at)).filter(at => strains[at] > errors[at])
+  most = try stretched.max_by(at => strains[at])
+  lowest = stretched.first_where(at => strains[most] - strains[at] <= errors[most] + errors[at])
+  (strains[most], lowest else panic("it ties with itself"))
+}
+
 // In newtons.
 pub fn Cloth.weight(self) -> F64 { @weights.sum() }
 

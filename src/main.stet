@@ -34,6 +34,8 @@ Options is cli.Cli {
   mesh as "MESH", pins as "--pins POINTS", places as "--places FILE", out as "--out FOLDER"
 }
 
+fn Options.has_places(self) -> Bool { @places is not none }
+
 const exit_settled: u8 = 0
 const exit_not_settled: u8 = 1
 const exit_refused: u8 = 2
@@ -113,25 +115,25 @@ spec fn has_written(file: Path, text: Str) -> Bool {
 }
 
 // Whether each of a run's four files has been saved, and no other.
-spec fn has_saved(folder: Path, drape: Drape) -> Bool {
+spec fn has_saved(folder: Path, drape: Drape, has_places: Bool) -> Bool {
   has_written(Output.shape.path(folder), report.shape(drape))
     and has_written(Output.pulls.path(folder), report.pulls(drape))
     and has_written(Output.history.path(folder), report.history(drape))
-    and has_written(Output.summary.path(folder), report.summary(drape))
+    and has_written(Output.summary.path(folder), report.summary(drape, has_places))
     and io.save.calls.size == 4
 }
 
 // The old summary goes first and the new one comes last, so a summary never vouches for the files
 // of another run, even after a crash. The lock keeps two runs from mixing their files.
-fn save(folder: Path, drape: Drape) {
-  claim if succeeds { has_saved(folder, drape) }
+fn save(folder: Path, drape: Drape, has_places: Bool) {
+  claim if succeeds { has_saved(folder, drape, has_places) }
 
   _lock = io.lock("{folder}/")
   io.remove(Output.summary.path(folder))
   io.save(Output.shape.path(folder), report.shape(drape))
   io.save(Output.pulls.path(folder), report.pulls(drape))
   io.save(Output.history.path(folder), report.history(drape))
-  io.save(Output.summary.path(folder), report.summary(drape))
+  io.save(Output.summary.path(folder), report.summary(drape, has_places))
 }
 
 fn is_a_result(folder: Path, input: Path) -> Bool {
@@ -153,7 +155,7 @@ spec fn has_finished(options: Options, is_settled: Bool) -> Bool {
     (drape.ending is :settled) == is_settled
       and is_as_given(drape.descent.cloth, options)
       and identical(drape.tolerance, options.tolerance)
-      and has_saved(options.out.path(), drape)
+      and has_saved(options.out.path(), drape, options.has_places())
   }
 }
 
@@ -163,7 +165,8 @@ fn run(options: Options) -> u8 {
   // What's printed is the summary of a run that has been saved.
   claim before Console.print(text) {
     any solver.solve(_, _) returned drape {
-      has_saved(options.out.path(), drape) and text == report.summary(drape).trim_end()
+      has_saved(options.out.path(), drape, options.has_places())
+        and text == report.summary(drape, options.has_places()).trim_end()
     }
   }
 
@@ -200,11 +203,11 @@ fn run(options: Options) -> u8 {
 
   limits = Limits { tolerance: options.tolerance, max_steps: options.max_steps }
   drape = solver.solve(start, limits)
-  save(folder, drape) catch e {
+  save(folder, drape, options.has_places()) catch e {
     return complain(exit_not_saved, "can't save the results: {e}")
   }
 
-  Console.print(report.summary(drape).trim_end())
+  Console.print(report.summary(drape, options.has_places()).trim_end())
   if drape.ending is :settled { exit_settled } else { exit_not_settled }
 }
 

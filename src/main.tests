@@ -285,6 +285,26 @@ fn write_places(rows: Str) { write_file("places.csv", "point,x,y,z\n{rows}") }
 
 fn saved_shape() -> Mesh { obj.parse(saved(:shape) else panic("it wasn't saved")) }
 
+test "places that are too far apart stretch the cloth, and the summary says so" with scenarios {
+  with_mesh("v 0 0 0.7\nv 0.2 0 0.7\nv 0 0.1 0.7\nf 1 2 3\n", () => {
+    write_places("1,0,0,0.1\n2,0.21,0,0.1\n3,0,0.1,0.1\n")
+    run = run_command(with_places)
+    expect run.exit_code == 0 and saved(:summary) == run.stdout
+    expect run.stdout == """
+      settled after 0 steps: the forces balance
+      energy: 0.01617 J
+      weight of the cloth: 0.01471 N
+      downward pull on the pins: 0.01471 N
+      largest net force on a free point: 0 of its weight (tolerance 0.0001)
+      greatest stretch: 5.000% in triangle 1
+
+      """
+    expect (saved(:shape) else "").contains("\nv 0 0 0.1\nv 0.21 0 0.1\nv 0 0.1 0.1\n")
+    pulls = table_of(:pulls)
+    expect (pulls[0][1] + pulls[2][1]).is_near(5.0, 1e-9)
+  })
+}
+
 test "each pin is saved exactly at its place, settled or not" (seed: u16) with scenarios {
   sheet = swatches.moved(swatches.grid(2, 2), p => p + vector(0.3, -7.0, 0.7))
   nudges = swatches.noise(4, seed, 0.01)

@@ -34,12 +34,21 @@ fn brief(value: F64) -> Text {
   "{(value / 10.0.pow(F64(exponent))).to_fixed(3)}e{exponent}"
 }
 
-pub fn summary(drape: Drape) -> Text {
+fn greatest_stretch(drape: Drape) -> Text {
+  (strain, triangle) = drape.descent.cloth.greatest_strain(drape.descent.shape) else return "none"
+
+  // A stretch of 10% may be computed as 9.999…, which `brief` by itself would give a fifth digit.
+  percent = brief(100.0 * strain).to_float() else panic("the energy is finite, so the strain is")
+  "{brief(percent)}% in triangle {triangle + 1}"
+}
+
+pub fn summary(drape: Drape, has_places: Bool) -> Text {
   claim result.starts_with("settled") == (drape.ending is :settled)
 
   cloth = drape.descent.cloth
   forces = cloth.forces(drape.descent.shape)
   worst = cloth.free_points().map(point => cloth.imbalance(forces, point)).max() else 0.0
+  last_line = if has_places { "greatest stretch: {greatest_stretch(drape)}\n" } else { "" }
 
   """
     {headline(drape)}
@@ -47,7 +56,7 @@ pub fn summary(drape: Drape) -> Text {
     weight of the cloth: {brief(cloth.weight())} N
     downward pull on the pins: {brief(-cloth.total_pull(forces).z)} N
     largest net force on a free point: {brief(worst)} of its weight (tolerance {drape.tolerance})
-
+    {last_line}
     """
 }
 

@@ -93,6 +93,11 @@ fn Membrane.springs(self, shape: Shape) -> [Spring; 2] {
   [@spring(u * cos + v * sin, shape), @spring(v * cos - u * sin, shape)]
 }
 
+// Returns the strain in the direction that has lengthened most.
+pub fn Membrane.strain(self, shape: Shape) -> F64 {
+  @springs(shape)[0].extension / @square[0].length()
+}
+
 fn Spring.energy(self) -> F64 { 0.5 * @stiffness * @extension * @extension }
 
 pub fn Membrane.energy(self, shape: Shape) -> F64 {
