@@ -52,10 +52,10 @@ fn check_travel(mesh: Mesh, places: [Vector]) {
 }
 
 // Each point carries a third of each triangle that it's a corner of.
-fn point_weights(mesh: Mesh, fabric: Fabric) -> List<F64> {
+fn point_weights(mesh: Mesh, fabrics: [Fabric]) -> List<F64> {
   var weights = List.filled(mesh.points.size, 0.0)
   for triangle, corners in mesh.triangles {
-    weight = mesh.area_vector(triangle).length() * fabric.density * gravity
+    weight = mesh.area_vector(triangle).length() * fabrics[triangle].density * gravity
     for point in corners { weights[point] += weight / 3.0 }
   }
 
@@ -99,9 +99,21 @@ pub fn Cloth.new(flat: Pattern, pinning: Pinning, fabric: Fabric) -> Cloth {
 
   check_travel(flat.mesh, pinning.places)
   pins.check(flat, pinning)
-  mesh = flat.mesh
+  cut_out(flat.mesh, pinning, List.filled(flat.mesh.triangles.size, fabric))
+}
+
+// Returns the same pattern, with the same pins, but with the given fabric for each triangle.
+pub fn Cloth.remade(self, fabrics: [Fabric]) -> Cloth {
+  cut_out(@mesh, Pinning { is_pinned: @is_pinned, places: @places }, fabrics)
+}
+
+fn cut_out(mesh: Mesh, pinning: Pinning, fabrics: [Fabric]) -> Cloth {
+  require pinning.is_pinned.size == mesh.points.size, pinning.places.size == mesh.points.size
+
   var hinges = List<Hinge>()
   for sides in mesh.edges() {
+    fabric = fabrics[sides[0].triangle]
+
     // The cloth's stiffness against pulling this edge's ends apart has to fit in a float.
     scale = breadth(mesh, sides)
     if not (fabric.stretch * scale).is_finite() { fail OutOfRange {} }
@@ -123,13 +135,13 @@ pub fn Cloth.new(flat: Pattern, pinning: Pinning, fabric: Fabric) -> Cloth {
     }
   }
 
-  facets = List.filled_by(mesh.triangles.size, triangle => make_facet(mesh, triangle, fabric))
-  membranes = facets.map(facet => make_membrane(facet, fabric))
+  facets = List.filled_by(mesh.triangles.size, at => make_facet(mesh, at, fabrics[at]))
+  membranes = List.filled_by(facets.size, at => make_membrane(facets[at], fabrics[at]))
   cloth = Cloth {
     mesh,
     is_pinned: pinning.is_pinned,
     places: pinning.places,
-    weights: point_weights(mesh, fabric),
+    weights: point_weights(mesh, fabrics),
     membranes,
     facets,
     hinges,

@@ -1,8 +1,19 @@
 // Takes the cloth from the flat pattern to a shape that has every pin at its place.
+import random
 import ./cloth { Cloth, OutOfRange }
 import ./descent { Descent }
+import ./geometry { Vector, vector }
 import ./parts { Part }
-import ./route { Route }
+import ./route { Blocked, Route }
+import ./towing { StandIn, Tow }
+
+// `grip` is the stiffness of the tows, as a multiple of the stand-in's. Ordinary cloth goes gently,
+// and each batch of a skirt's pins bends its edge by about 20°. But that can snarl cloth that's
+// forced far out of shape, whose pins do better to go all together, in straight lines.
+table Plan | max_batches: Size | grip: F64 {
+  gently   | 8                 | 1.0
+  directly | 1                 | 1000.0
+}
 
 // Carries each part to its places without bending it. No step turns it by more than 45°.
 fn carry(edit route: Route, moving: [Part]) {
@@ -19,6 +30,51 @@ fn carry(edit route: Route, moving: [Part]) {
   }
 }
 
+// A pin that's about to be towed. `gap` leads from there to its place, and `grain` is its part's.
+data Errand { pin: Size, gap: Vector, grain: F64 }
+
+fn errands_in(route: Route, moving: [Part], batch: Size) -> List<Errand> {
+  moving.filter(part => batch < part.batches.size).flat_map(part => {
+    part.batches[batch].map(pin => {
+      Errand { pin, gap: route.cloth.travel(pin) - route.shape[pin], grain: part.grain }
+    })
+  })
+}
+
+// A batch is towed a grain at a time, unless that would take more legs than this.
+const max_legs = 16
+
+// Tows the pins to their places a batch at a time, until they're all but there.
+fn draw_in(edit route: Route, moving: [Part], grip: F64) {
+  var stand_in = StandIn(route.cloth, moving), tows = List<Tow>(), rng = random.new(1)
+  for batch in 0..(moving.map(part => part.batches.size).max() else panic("some part moves")) {
+    errands = errands_in(route, moving, batch)
+    widest =
+      errands.map(errand => errand.gap.length() / errand.grain).max() else panic("a batch has pins")
+    legs = widest.ceil().to_int_clamped(1, max_legs)
+    earlier = tows.size
+    for left in reverse 0..legs {
+      tows.truncate(earlier)
+      for Errand { pin, gap, grain } in errands {
+        // Without a tremor, a flat sheet would have no reason to buckle. Its seed is fixed.
+        tremor = vector(rng.normal(), rng.normal(), rng.normal()) * (0.01 * grain)
+        goal = route.cloth.travel(pin) - gap * (F64(left) / F64(legs)) + tremor
+        tows.push(Tow { pin, goal, stiffness: grip })
+      }
+
+      stand_in.follow(edit route, tows)
+    }
+  }
+
+  for stiffness in [10.0 * grip, 100.0 * grip, 1e4 * grip] {
+    stand_in.follow(edit route, tows.map(tow => Tow {
+      ..tow,
+      goal: route.cloth.travel(tow.pin),
+      stiffness,
+    }))
+  }
+}
+
 // Moves just the pins, straight to their places.
 fn fasten(edit route: Route) {
   next = List.filled_by(route.shape.size, point => {
@@ -28,18 +84,26 @@ fn fasten(edit route: Route) {
   route.move_to(next)
 }
 
+fn find_route(take cloth: Cloth, plan: Plan) -> Route {
+  claim if succeeds { identical(result.cloth, old cloth) }
+
+  moving = parts.to_move(cloth, plan.max_batches)
+  var route = Route(cloth)
+  carry(edit route, moving)
+  draw_in(edit route, moving, plan.grip)
+  fasten(edit route)
+  route
+}
+
 // Returns a run that's at its step 0. Like the solver, this may use nothing but the cloth.
 pub fn hang(take cloth: Cloth) -> Descent uses nothing {
   claim if succeeds {
     identical(result.cloth, old cloth) and result.history.size == 1
   }
 
-  var route = Route(cloth)
-  if not route.cloth.is_at_places(route.shape) {
-    carry(edit route, parts.to_move(route.cloth))
-    fasten(edit route)
-  }
+  if cloth.is_at_places(cloth.flat_shape()) { return Descent(Route(cloth)) }
 
+  route = find_route(cloth, :gently) catch Blocked(_) { find_route(cloth, :directly) }
   start = Descent(route)
   if not start.energy().is_finite() { fail OutOfRange {} }
   start

@@ -285,6 +285,63 @@ fn write_places(rows: Str) { write_file("places.csv", "point,x,y,z\n{rows}") }
 
 fn saved_shape() -> Mesh { obj.parse(saved(:shape) else panic("it wasn't saved")) }
 
+// Returns how a sample hangs, having checked what must hold of any.
+fn hang_sample(places_file: [u8]) -> Mesh {
+  write_file("places.csv", places_file)
+  expect run_command(with_places).exit_code == 0
+  (hung, history) = (saved_shape(), table_of(:history))
+  for pin, place in places.parse(places_file, hung.points.size) { expect hung.points[pin] == place }
+  for step in 1..history.size { expect history[step][1] <= history[step - 1][1] }
+  hung
+}
+
+const slack_band: [u8] = embed "samples/slack_band.obj"
+const slack_band_ends: [u8] = embed "samples/slack_band.csv"
+const turned_band: [u8] = embed "samples/turned_band.obj"
+const turned_band_ends: [u8] = embed "samples/turned_band.csv"
+
+test "a band whose ends are placed hangs as a catenary does" with scenarios {
+  (band, ends, height, sag, inward_pull) = each(
+    (slack_band, slack_band_ends, 0.0, 0.1328, 0.02486),
+    (turned_band, turned_band_ends, 2.0, 0.0129, 0.711),
+  )
+
+  with_mesh(band.utf8_lossy(), () => {
+    points = hang_sample(ends).points
+    expect ((points.map(point => height - point.z).max() else 0.0) / sag).is_near(1.0, 0.05)
+    near_end = table_of(:pulls).filter(row => points[(row[0].to_int() else 0) - 1].x == 0.0)
+    expect (near_end.sum(row => row[1]) / inward_pull).is_near(1.0, 0.05)
+  })
+}
+
+// The first 25 points are its top, and the last 25 its hem.
+const curtain: [u8] = embed "../examples/curtain.obj"
+const curtain_hooks: [u8] = embed "../examples/curtain.csv"
+
+test "a gathered curtain hangs in folds, and doesn't just shrink" with scenarios {
+  set_time_limit(120s)
+  with_mesh(curtain.utf8_lossy(), () => {
+    hung = hang_sample(curtain_hooks)
+    (top, hem) = (hung.points.first_items(25), hung.points.last_items(25))
+    expect hem.all(point => 1.19 <= point.z <= 1.25)
+    expect swatches.length_along(top) >= 1.14 and swatches.length_along(hem) >= 1.14
+    expect swatches.area(hung) >= 0.95 * 1.2 * 0.8
+  })
+}
+
+// The last 21 points are its hem.
+const skirt: [u8] = embed "samples/skirt.obj"
+const skirt_waist: [u8] = embed "samples/skirt.csv"
+
+test "a skirt hangs from a waist, with its top corners at one place" with scenarios {
+  set_time_limit(120s)
+  with_mesh(skirt.utf8_lossy(), () => {
+    hung = hang_sample(skirt_waist)
+    expect hung.points.last_items(21).all(point => 0.59 <= point.z <= 0.62)
+    expect swatches.area(hung) >= 0.95 * 0.8 * 0.4
+  })
+}
+
 test "places that are too far apart stretch the cloth, and the summary says so" with scenarios {
   with_mesh("v 0 0 0.7\nv 0.2 0 0.7\nv 0 0.1 0.7\nf 1 2 3\n", () => {
     write_places("1,0,0,0.1\n2,0.21,0,0.1\n3,0,0.1,0.1\n")

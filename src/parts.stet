@@ -2,10 +2,19 @@
 // separate ways, so they're in one part.
 import graph
 import ./cloth { Cloth }
-import ./geometry { Vector, outer, vector }
+import ./geometry { Vector, diagonal, outer, vector }
 import ./rigid { Motion }
 
-pub data Part { points: List<Size>, pins: List<Size> }
+pub data Part {
+  points: List<Size>,
+  triangles: List<Size>,
+  batches: List<List<Size>>,  // its pins, in the order that they're put up
+  size: F64,                  // in meters
+  grain: F64,                 // about the size of a triangle, in meters
+}
+
+// A finer mesh is given the grain of one with this many triangles, so that it goes the same way.
+const most_grains = 500
 
 fn middle(positions: [Vector], points: [Size]) -> Vector {
   var sum = Vector.zero()
@@ -13,28 +22,80 @@ fn middle(positions: [Vector], points: [Size]) -> Vector {
   sum / F64(points.size)
 }
 
+// Works outward from the middle, as one would by hand. If all the pins of a skirt went straight to
+// their places at once, its ends would double back and not wrap around.
+fn in_batches(flat: [Vector], pins: [Size], max_batches: Size) -> List<List<Size>> {
+  center = middle(flat, pins)
+  outward = pins.map(pin => ((flat[pin] - center).length(), pin)).sorted_by(pair => pair.0)
+  width = (outward[outward.size - 1].0 - outward[2].0) / F64(max_batches)
+  var batches = List<List<Size>>(), batch = List<Size>()
+
+  // It takes three pins to say which way the part faces.
+  var reach = outward[2].0 + width
+  for (distance, pin) in outward {
+    if distance > reach {
+      batches.push(replace(edit batch, []))
+      reach = distance + width
+    }
+
+    batch.push(pin)
+  }
+
+  batches + [batch]
+}
+
+fn Part.new(
+  cloth: Cloth,
+  take points: List<Size>,
+  take triangles: List<Size>,
+  max_batches: Size,
+) -> Part {
+  area = triangles.sum(triangle => cloth.facets[triangle].flat_area)
+  Part {
+    batches: in_batches(
+      cloth.mesh.points,
+      points.filter(point => cloth.is_pinned[point]),
+      max_batches,
+    ),
+    size: cloth.mesh.extent(points),
+    grain: (area / F64(min(triangles.size, most_grains))).sqrt(),
+    points,
+    triangles,
+  }
+}
+
 // Leaves out any part whose pins already lie at their places.
-pub fn to_move(cloth: Cloth) -> List<Part> {
+pub fn to_move(cloth: Cloth, max_batches: Size) -> List<Part> {
   edges = cloth.mesh.sides().map(side => (Int(side.from), Int(side.to)))
   links = graph.Graph.from_edges(cloth.mesh.points.size, edges) else panic("corners are points")
-  var parts = List<Part>()
+  var by_first_corner = List.filled(cloth.mesh.points.size, List<Size>()), parts = List<Part>()
+  for triangle, corners in cloth.mesh.triangles { by_first_corner[corners[0]].push(triangle) }
   for members in links.connected_components().to_lists() {
     points = members.map(point => Size(point))
-    pins = points.filter(point => cloth.is_pinned[point])
-    if pins.any(pin => cloth.travel(pin) != Vector.zero()) { parts.push(Part { points, pins }) }
+    if points.any(point => cloth.is_pinned[point] and cloth.travel(point) != Vector.zero()) {
+      parts.push(Part(cloth, points, points.flat_map(point => by_first_corner[point]), max_batches))
+    }
   }
 
   parts
 }
 
-// Returns the motion that brings the pins closest to their places.
+// Returns the motion that brings the first batch of pins closest to their places. Later batches
+// only count for enough to settle what that leaves open.
 pub fn Part.best_motion(self, cloth: Cloth) -> Motion {
   flat = cloth.mesh.points
-  (pivot, goal) = (middle(flat, @pins), middle(cloth.places, @pins))
+  (pivot, goal) = (middle(flat, @batches[0]), middle(cloth.places, @batches[0]))
 
-  // Pins along a straight edge leave it free to turn, so a slight tug lets the rest hang down.
-  bulk = middle(flat, @points) - pivot
-  var pairs = outer(vector(0.0, 0.0, -1e-6 * bulk.length()), bulk)
-  for pin in @pins { pairs += outer(cloth.places[pin] - goal, flat[pin] - pivot) }
+  // Pins along a straight edge leave the part free to turn, so a slight tug makes it hang down.
+  // It's enough to outweigh coordinates that were rounded to six decimals.
+  tug = outer(vector(0.0, 0.0, -1e-5), middle(flat, @points) - pivot)
+  var pairs = diagonal(0.0)
+  for order, batch in @batches {
+    for pin in batch {
+      arm = cloth.places[pin] - goal
+      pairs += (outer(arm, flat[pin] - pivot) + tug * arm.length()) * 0.01.powi(order)
+    }
+  }
+
   Motion { pivot, turn: rigid.best_turn(pairs), shift: goal - pivot }
 }

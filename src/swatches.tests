@@ -66,13 +66,26 @@ pub fn pinned(mesh: Mesh, list: Str, fabric: Fabric = cotton) -> Cloth {
 }
 
 // Pins each point that's given a place.
-pub fn placed(mesh: Mesh, place_of: fn(Vector) -> Vector?, fabric: Fabric = cotton) -> Cloth {
+pub fn placed_from(mesh: Mesh, hooks: [Vector?]) -> Cloth {
   var places = Map<Size, Vector>()
-  for point, lying in mesh.points {
-    if place_of(lying) is some(place) { places[point] = place }
+  for point, hook in hooks {
+    if hook is some(place) { places[point] = place }
   }
 
-  Cloth(pattern.check(mesh), Pinning(mesh, List.filled(mesh.points.size, false), places), fabric)
+  Cloth(pattern.check(mesh), Pinning(mesh, List.filled(mesh.points.size, false), places), cotton)
+}
+
+pub fn placed(mesh: Mesh, place_of: fn(Vector) -> Vector?) -> Cloth {
+  placed_from(mesh, mesh.points.map(place_of))
+}
+
+pub fn area(mesh: Mesh) -> F64 {
+  List.filled_by(mesh.triangles.size, triangle => mesh.area_vector(triangle).length()).sum()
+}
+
+// The length of the line that joins these points in order.
+pub fn length_along(points: [Vector]) -> F64 {
+  List.filled_by(points.size - 1, at => (points[at + 1] - points[at]).length()).sum()
 }
 
 // Lists some of a mesh's points, as `--pins` takes them.

@@ -1,0 +1,98 @@
+// Bends cloth by towing its pins on springs, and letting the rest of it follow.
+//
+// Real cloth gives way when it's pushed, so it would just shrink or crumple as its pins came
+// together. What's towed is a stand-in of the same pattern, like a sheet of rubber, which buckles
+// into smooth folds. Its energy only guides the way, and is never reported.
+import math
+import ./cholesky
+import ./cloth { Cloth, Fabric }
+import ./dissection { Front }
+import ./geometry { Shape, Vector, diagonal }
+import ./parts { Part }
+import ./route { Route }
+
+// A spring of no length, which pulls a pin toward an offset from the pattern.
+pub data Tow { pin: Size, goal: Vector, stiffness: F64 }
+
+// `damping` is as in solver.stet, but in units of each part's size.
+pub type StandIn { sheet: Cloth, parts: [Part], fronts: List<Front>, damping: F64 }
+
+// It's about a grain thick, and its own weight would stretch it by 1%. So it does the same at any
+// scale, and is just heavy enough to sag the right way.
+fn rubber(part: Part) -> Fabric {
+  Fabric { density: 0.01 / part.size, stretch: 1.0, bending: 0.1 * part.grain * part.grain }
+}
+
+pub fn StandIn.new(cloth: Cloth, parts: [Part]) -> StandIn {
+  from parts
+
+  // Any other triangles stay where they are, so their fabric makes no difference.
+  var fabrics = List.filled(cloth.mesh.triangles.size, rubber(parts[0]))
+  for part in parts {
+    for triangle in part.triangles { fabrics[triangle] = rubber(part) }
+  }
+
+  sheet = cloth.remade(fabrics)
+  points = parts.flat_map(part => part.points)
+  fronts = dissection.plan(sheet.stiffness(sheet.flat_shape()), sheet.mesh.points, points)
+  StandIn { sheet, parts, fronts, damping: 10.0 }
+}
+
+fn StandIn.energy(self, shape: Shape, tows: [Tow]) -> F64 {
+  @sheet.energy(shape).total
+    + math.sum_of(tows, tow => 0.5 * tow.stiffness * (tow.goal - shape[tow.pin]).length_squared())
+}
+
+// Returns none if there's too little damping to keep the sheet from buckling.
+fn StandIn.newton_step(self, shape: Shape, tows: [Tow]) -> List<Vector>? {
+  var matrix = @sheet.stiffness(shape), forces = @sheet.forces(shape)
+  for part in @parts {
+    for point in part.points {
+      matrix.add(point, point, diagonal(@damping * @sheet.weights[point] / part.size))
+    }
+  }
+
+  for Tow { pin, goal, stiffness } in tows {
+    matrix.add(pin, pin, diagonal(stiffness))
+    forces[pin] += (goal - shape[pin]) * stiffness
+  }
+
+  cholesky.factor(matrix, @fronts)?.solve(forces)
+}
+
+// Halves a step until it lowers the energy and inverts nothing. Returns the fraction that it took.
+fn StandIn.step_along(self, edit route: Route, step: [Vector], tows: [Tow]) -> F64? {
+  energy = @energy(route.shape, tows)
+  for halvings in 0..=5 {
+    fraction = 0.5.powi(halvings)
+    next = List.filled_by(step.size, point => route.shape[point] + step[point] * fraction)
+    if @energy(next, tows) <= energy {
+      route.move_to(next) catch _ { continue }
+      return fraction
+    }
+  }
+
+  none
+}
+
+// The sheet needn't be at rest, since the solver settles the real cloth afterward.
+const max_rounds = 20
+
+// Lets the sheet follow the tows until it has nearly caught up.
+pub fn StandIn.follow(edit self, edit route: Route, tows: [Tow]) {
+  for _ in 0..max_rounds {
+    step = @newton_step(route.shape, tows) else {
+      @damping *= 4.0
+      continue
+    }
+
+    is_small = @parts.all(part => part.points.all(at => step[at].length() < 0.3 * part.grain))
+    @damping = match @step_along(edit route, step, tows) {
+      some(fraction) if fraction == 1.0 => max(@damping / 3.0, 0.1)
+      some(fraction) => @damping * 0.5 / fraction
+      none => @damping * 16.0
+    }
+
+    if is_small and @damping < 10.0 { return }
+  }
+}
