@@ -2,7 +2,7 @@
 import random
 import ./cloth { Cloth, OutOfRange }
 import ./descent { Descent }
-import ./geometry { Vector, vector }
+import ./geometry { Vector, negligible, vector }
 import ./parts { Part }
 import ./route { Blocked, Route }
 import ./towing { StandIn, Tow }
@@ -66,12 +66,10 @@ fn draw_in(edit route: Route, moving: [Part], grip: F64) {
     }
   }
 
-  for stiffness in [10.0 * grip, 100.0 * grip, 1e4 * grip] {
-    stand_in.follow(edit route, tows.map(tow => Tow {
-      ..tow,
-      goal: route.cloth.travel(tow.pin),
-      stiffness,
-    }))
+  for edit tow in tows { tow.goal = route.cloth.travel(tow.pin) }
+  for tightening in [10.0, 10.0, 100.0] {
+    for edit tow in tows { tow.stiffness *= tightening }
+    stand_in.follow(edit route, tows)
   }
 }
 
@@ -82,6 +80,14 @@ fn fasten(edit route: Route) {
   })
 
   route.move_to(next)
+
+  // Places that shut a hinge exactly may seem to leave it ajar, once their travel has been rounded.
+  // A hinge that's open by a small angle has a fold of 4 over that angle.
+  for hinge in route.cloth.hinges {
+    if hinge.fold(route.shape).abs() >= 4.0 / negligible {
+      fail Blocked { triangle: hinge.triangle }
+    }
+  }
 }
 
 fn find_route(take cloth: Cloth, plan: Plan) -> Route {
@@ -103,7 +109,11 @@ pub fn hang(take cloth: Cloth) -> Descent uses nothing {
 
   if cloth.is_at_places(cloth.flat_shape()) { return Descent(Route(cloth)) }
 
-  route = find_route(cloth, :gently) catch Blocked(_) { find_route(cloth, :directly) }
+  // If both plans fail, the triangle that stopped the gentle one is likelier to be at fault.
+  route = find_route(cloth, :gently) catch Blocked(blocked) {
+    find_route(cloth, :directly) catch Blocked(_) { fail blocked }
+  }
+
   start = Descent(route)
   if not start.energy().is_finite() { fail OutOfRange {} }
   start

@@ -161,3 +161,24 @@ test "points may share a place at a pleat, unless that lays a triangle on its ne
   sheet.triangles[3] = [1, 7, 6]
   expect hang(pleated(sheet)) fails Blocked { triangle: 4 }
 }
+
+test "rounding doesn't let a triangle be laid on its neighbor" (seed: u16) {
+  square = grid(1, 1)
+  hooks: List<Vector?> = [square.points[0], square.points[1], square.points[2], square.points[0]]
+  expect hang(placed_from(moved(square, p => tossed(p, seed)), hooks)) fails Blocked { .. }
+}
+
+test "names the triangle that's at fault, wherever it is in a skirt" {
+  slipped = each(3, 9, 16)
+  cloth = placed(grid(18, 1, 1.0), p => {
+    angle = (if p.x == F64(slipped) { p.x + 1.0 } else { p.x }) * math.tau / 12.0
+    if p.y == 0.0 { vector(angle.cos(), angle.sin(), 0.0) * 1.9 } else { none }
+  })
+
+  expect hang(cloth) fails Blocked { triangle } and triangle == 2 * slipped
+}
+
+test "a pattern at the very end of a float's range can be hung" {
+  sheet = moved(grid(1, 1), p => vector(1e308, p.x, p.y))
+  _ = hang(placed(sheet, p => p + vector(0.0, 0.0, 1.0)))
+}

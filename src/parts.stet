@@ -17,9 +17,10 @@ pub data Part {
 const most_grains = 500
 
 fn middle(positions: [Vector], points: [Size]) -> Vector {
+  first = positions[points[0]]
   var sum = Vector.zero()
-  for point in points { sum += positions[point] }
-  sum / F64(points.size)
+  for point in points { sum += positions[point] - first }
+  first + sum / F64(points.size)
 }
 
 // Works outward from the middle, as one would by hand. If all the pins of a skirt went straight to
