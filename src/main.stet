@@ -2,6 +2,7 @@
 import cli
 import io
 import ./cloth { Cloth, Fabric }
+import ./geometry { Vector }
 import ./hanging
 import ./obj
 import ./pattern
@@ -81,17 +82,31 @@ spec fn is_as_given(cloth: Cloth, options: Options) -> Bool {
       and obj.parse(file) returns mesh
       and pattern.check(mesh) returns flat
       and pins.parse(options.pins, mesh.points.size) returns is_listed
-      and match options.places {
-        none =>
-          Cloth(flat, Pinning(mesh, is_listed), fabric) returns given and identical(cloth, given)
-        some(named) => any io.read(places_path, _) returned places_file {
-          places_path == named.path()
-            and places.parse(places_file, mesh.points.size) returns placed
-            and Cloth(flat, Pinning(mesh, is_listed, placed), fabric) returns given
-            and identical(cloth, given)
-        }
+      and any read_places(_, _) returned placed {
+        are_as_placed(placed, options.places, mesh.points.size)
+          and Cloth(flat, Pinning(mesh, is_listed, placed), fabric) returns given
+          and identical(cloth, given)
       }
   }
+}
+
+// Whether these are just the places that the file gives, if there is one.
+spec fn are_as_placed(placed: Map<Size, Vector>, file: cli.File?, point_count: Size) -> Bool {
+  match file {
+    none => placed.size == 0
+    some(named) => any io.read(path, _) returned contents {
+      path == named.path()
+        and places.parse(contents, point_count) returns given
+        and identical(placed, given)
+    }
+  }
+}
+
+fn read_places(file: cli.File?, point_count: Size) -> Map<Size, Vector> {
+  claim if succeeds { are_as_placed(result, file, point_count) }
+
+  named = file else return Map()
+  places.parse(io.read(named.path()), point_count)
 }
 
 fn read_cloth(options: Options) -> Cloth uses files.read {
@@ -105,8 +120,7 @@ fn read_cloth(options: Options) -> Cloth uses files.read {
   }
 
   is_listed = pins.parse(options.pins, flat.mesh.points.size)
-  file = options.places else return Cloth(flat, Pinning(flat.mesh, is_listed), fabric)
-  placed = places.parse(io.read(file.path()), flat.mesh.points.size)
+  placed = read_places(options.places, flat.mesh.points.size)
   Cloth(flat, Pinning(flat.mesh, is_listed, placed), fabric)
 }
 

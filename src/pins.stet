@@ -12,6 +12,8 @@ pub fn BadPin.message(self) -> Text {
 
 // Reads lists such as `1,5,9-12`, and returns whether each point is in any of them.
 pub fn parse(lists: [Text], point_count: Size) -> List<Bool> {
+  claim if succeeds { result.size == point_count }
+
   var is_pinned = List.filled(point_count, false)
   spaced = lists.join(" ").replace(",", " ")
   for word in spaced.words() {
@@ -151,7 +153,8 @@ fn find_weakness(mesh: Mesh, piece: Piece, pinning: Pinning) -> Weakness? {
 }
 
 pub spec fn hold_every_piece(flat: Pattern, pinning: Pinning) -> Bool {
-  every piece in flat.pieces { is_held(flat.mesh, piece, pinning) }
+  pinning.places.size == flat.mesh.points.size
+    and every piece in flat.pieces { is_held(flat.mesh, piece, pinning) }
 }
 
 spec fn is_a_corner(mesh: Mesh, part: [Size], point: Size) -> Bool {
