@@ -8,10 +8,11 @@ import ./route { Blocked, Route }
 import ./towing { StandIn, Tow }
 
 // `grip` is the stiffness of the tows, as a multiple of the stand-in's. Ordinary cloth goes gently,
-// and each batch of a skirt's pins bends its edge by about 20°. But that can snarl cloth that's
-// forced far out of shape, whose pins do better to go all together, in straight lines.
+// in batches so small that each bends its edge only a little, even along a curtain's waves. But
+// that can snarl cloth that's forced far out of shape, whose pins do better to go all together, in
+// straight lines.
 table Plan | max_batches: Size | grip: F64 {
-  gently   | 8                 | 1.0
+  gently   | 64                | 1.0
   directly | 1                 | 1000.0
 }
 

@@ -113,6 +113,25 @@ test "any curtain hangs in folds, wherever its pattern lies" (layout: Layout, se
   expect area(hung) > 0.95 * area(sheet) and hem.all(point => point.z < 1.91)
 }
 
+// Returns where a point of an edge goes, if the edge winds from side to side in a wave for every
+// 0.3 m of its length. That's about twice as long as the rail.
+fn along_waves(distance: F64) -> Vector {
+  var hook = vector(0.0, 0.0, 2.0)
+  for slice in 0..200 {
+    heading = 1.4 * (math.tau * distance * (F64(slice) + 0.5) / 200.0 / 0.3).sin()
+    hook += vector(heading.cos(), heading.sin(), 0.0) * (distance / 200.0)
+  }
+
+  hook
+}
+
+test "a curtain with a wave heading isn't snarled" {
+  set_time_limit(120s)
+  sheet = rectangle(48, 6, 0.025, each(:halved_squares, :edges_along, :uneven(1)))
+  hung = settled(sheet, 1, p => if p.y == 0.0 { along_waves(p.x) } else { none })
+  expect area(hung) > 0.95 * area(sheet)
+}
+
 test "any skirt goes around either way, even if it overlaps" (layout: Layout, seed: u16) {
   set_time_limit(120s)
   (sheet, turns) = (rectangle(18, 3, 0.04, layout), [1.0, -1.0, 1.5, -1.5][seed % 4])
