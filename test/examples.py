@@ -1,5 +1,5 @@
 #!/usr/bin/env python3
-"""Drapes README.md's example, and checks the saved files against the formulas given there.
+"""Drapes README.md's examples, and checks the saved files against the formulas given there.
 
 This shares no code with the program. It works from positions and angles, and finds each force by
 nudging a point and seeing how the energy changes.
@@ -7,11 +7,12 @@ nudging a point and seeing how the energy changes.
 import csv
 import math
 import os
+import shutil
 import subprocess
 from collections import defaultdict
 
-MESH = os.path.join(os.path.dirname(os.path.abspath(__file__)), "../examples/tablecloth.obj")
-PINS = range(127)
+TOP = os.path.join(os.path.dirname(os.path.abspath(__file__)), "..")
+FABRIC = "--weight 150 --stretch 2000 --bending 10"
 LOAD, STRETCH, BENDING = 0.15 * 9.80665, 2000, 10e-6
 
 
@@ -91,30 +92,49 @@ def force_on(point, around, nudge=1e-10):
     return force
 
 
-options = "--pins 1-127 --weight 150 --stretch 2000 --bending 10 --out result"
-subprocess.run([os.environ["PROGRAM"], MESH, *options.split()], check=True)
-flat, triangles = read_mesh(MESH)
-hung, hung_triangles = read_mesh("result/drape.obj")
-assert hung_triangles == triangles and all(hung[pin] == flat[pin] for pin in PINS)
+def drape(name, pinning):
+    """Runs an example, loads its shapes, and returns its summary."""
+    global flat, triangles, hung, edges
+    command = f"examples/{name}.obj {pinning} {FABRIC}".split()
+    subprocess.run([os.environ["PROGRAM"], *command, "--out", "result"], check=True)
+    flat, triangles = read_mesh(f"examples/{name}.obj")
+    hung, hung_triangles = read_mesh("result/drape.obj")
+    assert hung_triangles == triangles
 
-edges = defaultdict(list)
-for corners in triangles:
-    for k in range(3):
-        edges[frozenset((corners[k - 1], corners[k]))].append(corners)
+    edges = defaultdict(list)
+    for corners in triangles:
+        for k in range(3):
+            edges[frozenset((corners[k - 1], corners[k]))].append(corners)
+    return open("result/summary.txt").read()
 
-totals = [row[1] for row in read_table("result/energy.csv")]
-assert totals == sorted(totals, reverse=True), "the energy rose"
-assert len(totals) < 600, "so many steps would take more than a few seconds"
-assert math.isclose(totals[-1], energy_of(triangles), rel_tol=1e-9)
 
-pulls = {int(row[0]) - 1: row[1:4] for row in read_table("result/pins.csv")}
-assert list(pulls) == list(PINS)
-for point in range(len(flat)):
-    around = [corners for corners in triangles if point in corners]
-    weight = LOAD * sum(area(flat, corners) for corners in around) / 3
-    error = math.dist(force_on(point, around), pulls.get(point, [0, 0, 0]))
+def check_results(places):
+    assert all(hung[pin] == place for pin, place in places.items())
 
-    # That's the program's tolerance, and as much again for the error of nudging.
-    assert error <= 2e-4 * weight, f"point {point + 1} is out by {error / weight} of its weight"
+    totals = [row[1] for row in read_table("result/energy.csv")]
+    assert totals == sorted(totals, reverse=True), "the energy rose"
+    assert len(totals) < 600, "so many steps would take more than a few seconds"
+    assert math.isclose(totals[-1], energy_of(triangles), rel_tol=1e-9)
 
+    pulls = {int(row[0]) - 1: row[1:4] for row in read_table("result/pins.csv")}
+    assert list(pulls) == list(places)
+    for point in range(len(flat)):
+        around = [corners for corners in triangles if point in corners]
+        weight = LOAD * sum(area(flat, corners) for corners in around) / 3
+        error = math.dist(force_on(point, around), pulls.get(point, [0, 0, 0]))
+
+        # That's the program's tolerance, and as much again for the error of nudging.
+        assert error <= 2e-4 * weight, f"point {point + 1} is out by {error / weight} of its weight"
+
+
+shutil.copytree(os.path.join(TOP, "examples"), "examples")
+
+drape("tablecloth", "--pins 1-127")
+check_results({pin: flat[pin] for pin in range(127)})
 assert all(point[2] <= -0.17 for point in hung[-72:]), "the hem should hang down all around"
+
+summary = drape("curtain", "--places examples/curtain.csv")
+check_results({int(row[0]) - 1: row[1:] for row in read_table("examples/curtain.csv")})
+most = [strains(corners)[0] for corners in triangles]
+greatest = f"greatest stretch: {100 * max(most):#.4g}% in triangle {most.index(max(most)) + 1}\n"
+assert summary.endswith(greatest), greatest
