@@ -24,11 +24,12 @@ fn middle(positions: [Vector], points: [Size]) -> Vector {
 }
 
 // Works outward from the middle, as one would by hand. If all the pins of a skirt went straight to
-// their places at once, its ends would double back and not wrap around.
-fn in_batches(flat: [Vector], pins: [Size], max_batches: Size) -> List<List<Size>> {
+// their places at once, its ends would double back and not wrap around. Batches that were narrower
+// than a grain would only take longer.
+fn in_batches(flat: [Vector], pins: [Size], max_batches: Size, grain: F64) -> List<List<Size>> {
   center = middle(flat, pins)
   outward = pins.map(pin => ((flat[pin] - center).length(), pin)).sorted_by(pair => pair.0)
-  width = (outward[outward.size - 1].0 - outward[2].0) / F64(max_batches)
+  width = max((outward[outward.size - 1].0 - outward[2].0) / F64(max_batches), grain)
   var batches = List<List<Size>>(), batch = List<Size>()
 
   // It takes three pins to say which way the part faces.
@@ -52,14 +53,12 @@ fn Part.new(
   max_batches: Size,
 ) -> Part {
   area = triangles.sum(triangle => cloth.facets[triangle].flat_area)
+  grain = (area / F64(min(triangles.size, most_grains))).sqrt()
+  pins = points.filter(point => cloth.is_pinned[point])
   Part {
-    batches: in_batches(
-      cloth.mesh.points,
-      points.filter(point => cloth.is_pinned[point]),
-      max_batches,
-    ),
+    batches: in_batches(cloth.mesh.points, pins, max_batches, grain),
     size: cloth.mesh.extent(points),
-    grain: (area / F64(min(triangles.size, most_grains))).sqrt(),
+    grain,
     points,
     triangles,
   }
