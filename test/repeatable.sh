@@ -14,7 +14,11 @@ drape_repeatedly() {
 }
 
 # The tablecloth has many ways to fold, and a change in a last digit can lead to another.
-drape_repeatedly tablecloth "$(dirname "$0")/../examples/tablecloth.obj" --pins 1-127
+examples=$(dirname "$0")/../examples
+drape_repeatedly tablecloth "$examples/tablecloth.obj" --pins 1-127
+
+# Nothing in the input says which way each of the curtain's folds should buckle.
+drape_repeatedly curtain "$examples/curtain.obj" --places "$examples/curtain.csv"
 
 # This strip stands exactly upright, so nothing in the input says which way it should fall.
 awk 'BEGIN {
