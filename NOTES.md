@@ -1,7 +1,9 @@
 # Notes
 
 ## Open questions
-None.
+- May the far corners of two triangles that share an edge be given one place? They share no triangle,
+  so the ticket on places allows it. But it lays one triangle flat on the other, which rule 2 counts
+  as folding through, and the bending energy there is infinite. For now it's refused.
 
 ## Rules that must always hold
 1. The energy never rises from one accepted step to the next.
@@ -33,6 +35,12 @@ None.
   way it faces. Separate pieces may go different ways.
 - Gathered cloth hangs in folds, and doesn't just shrink.
 - Placing pins just where they lie gives the drape that `--pins` gives.
+- In a file of places, a row of empty cells counts as blank, and spaces around a cell are ignored. A
+  point that's listed twice is refused even if both rows agree.
+- Places are refused if they leave two neighboring triangles within 1/10,000 of a radian of shut, or
+  are so far from the pattern that rounding would distort a triangle by 1/10,000 of its height.
+- In the greatest stretch, a strain that's within rounding error of zero counts as none, and two that
+  are within rounding error of each other are a tie.
 - Weight and both stiffnesses have to be above zero.
 - If an option other than `--pins` is given twice, the last one counts.
 - In the input, a distance of up to 1/10,000 of a piece's size counts as none, in deciding whether
