@@ -1,6 +1,6 @@
 #!/bin/sh
 # Wraps a level sheet of 7,381 points and 14,400 triangles around a waist of 121 places.
-# It would take minutes in the build that tests use, so run it from an empty folder, with a
+# It takes many minutes in an unoptimized build, so run it by hand from an empty folder, with a
 # release's path in PROGRAM.
 set -e
 
