@@ -1,9 +1,11 @@
 # Notes
 
 ## Open questions
-- May the far corners of two triangles that share an edge be given one place? They share no triangle,
-  so the ticket on places allows it. But it lays one triangle flat on the other, which rule 2 counts
-  as folding through, and the bending energy there is infinite. For now it's refused.
+- Should `--decimals` round pins too? The ticket rounds every coordinate, but rule 5 saves each pin
+  exactly at its place. For now rule 5 wins, so a pin whose place has more than N decimals keeps them.
+- Should `--decimals` round a point even if that collapses a triangle or turns one inside out, as a
+  centimeter can on a fine mesh? Rule 2 forbids that in the saved shape, and rule 10 forbids refusing
+  the run. For now such a triangle's corners keep all their digits, and the other points are rounded.
 
 ## Rules that must always hold
 1. The energy never rises from one accepted step to the next.
@@ -20,6 +22,9 @@
 8. Taut cloth is as stiff as I said, in every direction, whichever way its mesh runs. In ordinary
    fabrics and with edges of 10 to 40 mm, a band's sag and inward pull are within 5% of theory, and
    a hanging strip lengthens as a rod does, to within 10%.
+9. With `--decimals N`, no saved coordinate is more than half a unit of the Nth decimal from the
+   computed one.
+10. The exit code, the summary, pins.csv and energy.csv are the same with `--decimals` as without it.
 
 ## Other rules
 - Two pins, or one straight row of them, are too few, even if the row is level.
@@ -37,10 +42,16 @@
 - Placing pins just where they lie gives the drape that `--pins` gives.
 - In a file of places, a row of empty cells counts as blank, and spaces around a cell are ignored. A
   point that's listed twice is refused even if both rows agree.
+- The far corners of two triangles that share an edge may not be given one place.
 - Places are refused if they leave two neighboring triangles within 1/10,000 of a radian of shut, or
   are so far from the pattern that rounding would distort a triangle by 1/10,000 of its height.
 - In the greatest stretch, a strain that's within rounding error of zero counts as none, and two that
   are within rounding error of each other are a tie.
+- `--decimals` rounds the exact value that was computed. So 0.125 is a tie at two decimals, and gives
+  0.13. But 0.15 is held as 0.14999999999999999…, and gives 0.1 at one.
+- For rule 2, rounding counts as one more step, which also may not leave two neighboring triangles
+  within 1/10,000 of a radian of shut. With `--decimals`, even a coordinate that keeps its digits has
+  no exponent.
 - Weight and both stiffnesses have to be above zero.
 - If an option other than `--pins` is given twice, the last one counts.
 - In the input, a distance of up to 1/10,000 of a piece's size counts as none, in deciding whether
