@@ -58,13 +58,41 @@ pub fn parse(file: [u8]) -> Mesh {
   mesh
 }
 
-// Coordinates are written with all their digits, so they read back exactly.
-pub fn format(mesh: Mesh) -> Text {
+fn format_triangles(mesh: Mesh) -> Text {
   var text = ""
-  for point in mesh.points { text.add("v {point.x} {point.y} {point.z}\n") }
   for corners in mesh.triangles {
     text.add("f {corners[0] + 1} {corners[1] + 1} {corners[2] + 1}\n")
   }
 
   text
+}
+
+// Coordinates are written with all their digits, so they read back exactly.
+pub fn format(mesh: Mesh) -> Text {
+  var text = ""
+  for point in mesh.points { text.add("v {point.x} {point.y} {point.z}\n") }
+  text + format_triangles(mesh)
+}
+
+pub type Decimals = Int where 1 <= it <= 12
+
+// `to_fixed` rounds the exact value. `round_to` scales it first, so it can go the wrong way beside
+// a tie.
+pub fn rounded(coordinate: F64, decimals: Decimals) -> Text {
+  text = coordinate.to_fixed(decimals).without_trailing_zeros()
+  if text == "-0" { "0" } else { text }
+}
+
+// The points that aren't rounded read back exactly. No coordinate has an exponent.
+pub fn format_rounded(mesh: Mesh, decimals: Decimals, is_rounded: [Bool]) -> Text {
+  var text = ""
+  for at, point in mesh.points {
+    words = [point.x, point.y, point.z].map(coordinate => {
+      if is_rounded[at] { rounded(coordinate, decimals) } else { coordinate.without_exponent() }
+    })
+
+    text.add("v {words.join(" ")}\n")
+  }
+
+  text + format_triangles(mesh)
 }

@@ -33,3 +33,48 @@ test "any finite point reads back exactly" (x: F64, y: F64, z: F64) {
     expect parse(format(mesh)) fails BadLine { number: 1, mistake: :bad_point }
   }
 }
+
+test rounded {
+  0.23456789, 3 => "0.235"
+  0.19962, 3    => "0.2"
+  -0.1236, 3    => "-0.124"
+  9.9996, 3     => "10"
+  200.0, 1      => "200"
+  1e-12, 12     => "0.000000000001"
+  1e22, 12      => "10000000000000000000000"
+  -0.0004, 3    => "0"
+  -0.0, 3       => "0"
+  -5e-324, 12   => "0"
+}
+
+test "an exact tie goes away from zero" {
+  expect rounded(0.125, 2) == "0.13" and rounded(-0.125, 2) == "-0.13" and rounded(0.25, 1) == "0.3"
+  expect rounded(1.0 / 8192.0, 12) == "0.000122070313"
+
+  // As floats, these fall just short of a tie.
+  expect rounded(0.15, 1) == "0.1" and rounded(-2.675, 2) == "-2.67"
+}
+
+// Whole numbers can round a fraction of this kind exactly.
+test "rounds as whole numbers do" (numerator: i16, decimals: Decimals) {
+  denominator = 2.pow(each(0..=16))
+  units = (2 * Int(numerator).abs() * 10.pow(decimals) + denominator) / (2 * denominator)
+  (whole, fraction) = rounded(F64(numerator) / F64(denominator), decimals).cut('.')
+  digits = fraction else ""
+  expect digits.size <= decimals and not digits.ends_with("0") and fraction != ""
+  expect whole.starts_with("-") == (numerator < 0 and units > 0)
+  expect "{whole.trim_prefix("-")}{digits.pad_end(decimals, '0')}".to_int() == units
+}
+
+test "rounds just the points that it's told to" {
+  mesh = parse("v 0.126 -0 1e-7\nv 0.126 -0 1e-7\nv 1 2 3\nf 3 1 2\n")
+  expect format_rounded(mesh, 2, [true, false, true])
+    == "v 0.13 0 0\nv 0.126 0 0.0000001\nv 1 2 3\nf 3 1 2\n"
+}
+
+test "a point that isn't rounded reads back exactly" (x: F64, y: F64, z: F64, decimals: Decimals) {
+  mesh = Mesh { points: [vector(x, y, z)], triangles: [[0, 0, 0]] }
+  if mesh.points[0].is_finite() {
+    expect parse(format_rounded(mesh, decimals, [false])) == mesh
+  }
+}
