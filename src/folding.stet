@@ -94,6 +94,12 @@ pub fn Arms.fold(self) -> F64 { Pose(self).fold() }
 
 pub fn Hinge.fold(self, shape: Shape) -> F64 { @pose(shape).fold() }
 
+// For a hinge that's nearly shut, this is the angle between its triangles.
+pub fn Hinge.gap(self, shape: Shape) -> F64 {
+  pose = @pose(shape)
+  (pose.left.outward - pose.right.outward).length()
+}
+
 pub fn Hinge.energy(self, shape: Shape) -> F64 {
   bend = @fold(shape) - @flat_fold
   0.5 * @stiffness * bend * bend

@@ -26,9 +26,13 @@ fn collapsed_area(cloth: Cloth, triangle: Size) -> F64 {
   collapsed_fraction * cloth.mesh.area_vector(triangle).length()
 }
 
+pub fn keeps_area(cloth: Cloth, before: Shape, after: Shape, triangle: Size) -> Bool {
+  sweep_of(cloth, before, after, triangle).keeps_area(collapsed_area(cloth, triangle))
+}
+
 // A hinge may neither close on the way, nor swing by half a turn at once. For folds of
 // 2 tan(angle / 2), half a turn is where their product is -4.
-fn folds_gradually(hinge: Hinge, before: Shape, after: Shape) -> Bool {
+pub fn folds_gradually(hinge: Hinge, before: Shape, after: Shape) -> Bool {
   hinge.fold(before) * hinge.fold(after) > -4.0
     and closing.stays_open(hinge.arms(before), hinge.arms(after))
 }
@@ -45,8 +49,7 @@ pub fn find(cloth: Cloth, before: Shape, after: Shape) -> Size? {
   claim if result is none { inverts_nothing(cloth, before, after) }
 
   for triangle in 0..cloth.mesh.triangles.size {
-    least = collapsed_area(cloth, triangle)
-    if not sweep_of(cloth, before, after, triangle).keeps_area(least) { return triangle }
+    if not keeps_area(cloth, before, after, triangle) { return triangle }
   }
 
   for hinge in cloth.hinges {
