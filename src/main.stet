@@ -4,7 +4,7 @@ import io
 import ./cloth { Cloth, Fabric }
 import ./geometry { Vector }
 import ./hanging
-import ./obj
+import ./obj { Decimals }
 import ./pattern
 import ./pins { Pinning }
 import ./places
@@ -29,6 +29,7 @@ data Options {
   out: cli.File,               // the folder for the results
   tolerance: Fraction = 1e-4,  // the net force allowed on a free point, as a fraction of its weight
   max_steps: Size = 20_000,    // give up after this many steps
+  decimals: Decimals?,         // round drape.obj's free points to this many decimals, where safe
 } where pins.size > 0 or places is not none, "--pins is needed"
 
 Options is cli.Cli {
@@ -129,8 +130,8 @@ spec fn has_written(file: Path, text: Str) -> Bool {
 }
 
 // Whether each of a run's four files has been saved, and no other.
-spec fn has_saved(folder: Path, drape: Drape, has_places: Bool) -> Bool {
-  has_written(Output.shape.path(folder), report.shape(drape))
+spec fn has_saved(folder: Path, drape: Drape, has_places: Bool, decimals: Decimals?) -> Bool {
+  has_written(Output.shape.path(folder), report.shape(drape, decimals))
     and has_written(Output.pulls.path(folder), report.pulls(drape))
     and has_written(Output.history.path(folder), report.history(drape))
     and has_written(Output.summary.path(folder), report.summary(drape, has_places))
@@ -139,12 +140,12 @@ spec fn has_saved(folder: Path, drape: Drape, has_places: Bool) -> Bool {
 
 // The old summary goes first and the new one comes last, so a summary never vouches for the files
 // of another run, even after a crash. The lock keeps two runs from mixing their files.
-fn save(folder: Path, drape: Drape, has_places: Bool) {
-  claim if succeeds { has_saved(folder, drape, has_places) }
+fn save(folder: Path, drape: Drape, has_places: Bool, decimals: Decimals?) {
+  claim if succeeds { has_saved(folder, drape, has_places, decimals) }
 
   _lock = io.lock("{folder}/")
   io.remove(Output.summary.path(folder))
-  io.save(Output.shape.path(folder), report.shape(drape))
+  io.save(Output.shape.path(folder), report.shape(drape, decimals))
   io.save(Output.pulls.path(folder), report.pulls(drape))
   io.save(Output.history.path(folder), report.history(drape))
   io.save(Output.summary.path(folder), report.summary(drape, has_places))
@@ -169,7 +170,7 @@ spec fn has_finished(options: Options, is_settled: Bool) -> Bool {
     (drape.ending is :settled) == is_settled
       and is_as_given(drape.descent.cloth, options)
       and identical(drape.tolerance, options.tolerance)
-      and has_saved(options.out.path(), drape, options.has_places())
+      and has_saved(options.out.path(), drape, options.has_places(), options.decimals)
   }
 }
 
@@ -179,7 +180,7 @@ fn run(options: Options) -> u8 {
   // What's printed is the summary of a run that has been saved.
   claim before Console.print(text) {
     any solver.solve(_, _) returned drape {
-      has_saved(options.out.path(), drape, options.has_places())
+      has_saved(options.out.path(), drape, options.has_places(), options.decimals)
         and text == report.summary(drape, options.has_places()).trim_end()
     }
   }
@@ -217,7 +218,7 @@ fn run(options: Options) -> u8 {
 
   limits = Limits { tolerance: options.tolerance, max_steps: options.max_steps }
   drape = solver.solve(start, limits)
-  save(folder, drape, options.has_places()) catch e {
+  save(folder, drape, options.has_places(), options.decimals) catch e {
     return complain(exit_not_saved, "can't save the results: {e}")
   }
 

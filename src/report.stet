@@ -1,7 +1,8 @@
 // Puts a finished run into words and tables.
 import ./geometry { Vector }
 import ./mesh { Mesh }
-import ./obj
+import ./obj { Decimals }
+import ./rounding
 import ./solver { Drape, Ending }
 
 // The word that opens the summary and the shape's file.
@@ -85,11 +86,24 @@ fn draped_mesh(drape: Drape) -> Mesh {
   Mesh { ..cloth.mesh, points }
 }
 
-pub fn shape(drape: Drape) -> Text {
-  claim result.starts_with("# settled") == (drape.ending is :settled)
-  claim result.ends_with(obj.format(draped_mesh(drape)))
+fn rounded_mesh(drape: Drape, decimals: Decimals) -> Text {
+  mesh = draped_mesh(drape)
+  obj.format_rounded(mesh, decimals, rounding.choose(drape.descent, mesh.points, decimals))
+}
 
-  "# {headline(drape)}\n" + obj.format(draped_mesh(drape))
+pub fn shape(drape: Drape, decimals: Decimals?) -> Text {
+  claim result.starts_with("# settled") == (drape.ending is :settled)
+  claim match decimals {
+    none => result.ends_with(obj.format(draped_mesh(drape)))
+    some(count) => result.ends_with(rounded_mesh(drape, count))
+  }
+
+  body = match decimals {
+    none => obj.format(draped_mesh(drape))
+    some(count) => rounded_mesh(drape, count)
+  }
+
+  "# {headline(drape)}\n" + body
 }
 
 // The force that the cloth puts on each pin.
