@@ -26,7 +26,14 @@ fn collapsed_area(cloth: Cloth, triangle: Size) -> F64 {
   collapsed_fraction * cloth.mesh.area_vector(triangle).length()
 }
 
+pub spec fn stays_whole(cloth: Cloth, before: Shape, after: Shape, triangle: Size) -> Bool {
+  flat_area = cloth.mesh.area_vector(triangle).length()
+  sweep_of(cloth, before, after, triangle).stays_above(1e-3 * flat_area)
+}
+
 pub fn keeps_area(cloth: Cloth, before: Shape, after: Shape, triangle: Size) -> Bool {
+  claim if result { stays_whole(cloth, before, after, triangle) }
+
   sweep_of(cloth, before, after, triangle).keeps_area(collapsed_area(cloth, triangle))
 }
 
@@ -38,10 +45,8 @@ pub fn folds_gradually(hinge: Hinge, before: Shape, after: Shape) -> Bool {
 }
 
 pub spec fn inverts_nothing(cloth: Cloth, before: Shape, after: Shape) -> Bool {
-  (every triangle in 0..cloth.mesh.triangles.size {
-    flat_area = cloth.mesh.area_vector(triangle).length()
-    sweep_of(cloth, before, after, triangle).stays_above(1e-3 * flat_area)
-  }) and every hinge in cloth.hinges { folds_gradually(hinge, before, after) }
+  (every triangle in 0..cloth.mesh.triangles.size { stays_whole(cloth, before, after, triangle) })
+    and every hinge in cloth.hinges { folds_gradually(hinge, before, after) }
 }
 
 // Returns a triangle that the step would invert. Each test is one that a NaN fails.

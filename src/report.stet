@@ -87,6 +87,11 @@ fn draped_mesh(drape: Drape) -> Mesh {
 }
 
 fn rounded_mesh(drape: Drape, decimals: Decimals) -> Text {
+  // Just the points that `choose` has passed are rounded.
+  spec draped = draped_mesh(drape)
+  claim result
+    == obj.format_rounded(draped, decimals, rounding.choose(drape.descent, draped.points, decimals))
+
   mesh = draped_mesh(drape)
   obj.format_rounded(mesh, decimals, rounding.choose(drape.descent, mesh.points, decimals))
 }

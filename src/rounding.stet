@@ -22,9 +22,26 @@ fn spares_hinge(hinge: Hinge, before: Shape, after: Shape) -> Bool {
   inversion.folds_gradually(hinge, before, after) and hinge.gap(after) > negligible
 }
 
+// Whether each triangle and hinge that has a rounded point has come through the rounding. The
+// others are just as the run left them.
+spec fn does_no_harm(cloth: Cloth, before: Shape, after: Shape, is_rounded: [Bool]) -> Bool {
+  (every triangle, corners in cloth.mesh.triangles {
+    if corners.any(point => is_rounded.get(point) == true) {
+      inversion.stays_whole(cloth, before, after, triangle)
+    }
+  })
+    and every hinge in cloth.hinges {
+      if hinge.points.any(point => is_rounded.get(point) == true) {
+        inversion.folds_gradually(hinge, before, after) and hinge.gap(after) > 1e-4
+      }
+    }
+}
+
 // Returns the rounded points of each triangle that would be inverted. Hinges wait until there are
 // none, since an inverted triangle upsets its hinges too, through no fault of its neighbors.
 fn points_at_fault(cloth: Cloth, before: Shape, after: Shape, is_rounded: [Bool]) -> List<Size> {
+  claim if result.is_empty() { does_no_harm(cloth, before, after, is_rounded) }
+
   var points = List<Size>()
   for triangle, corners in cloth.mesh.triangles {
     if not inversion.keeps_area(cloth, before, after, triangle) {
@@ -42,22 +59,45 @@ fn points_at_fault(cloth: Cloth, before: Shape, after: Shape, is_rounded: [Bool]
   points
 }
 
-// Returns whether to round each point, given where the run left it.
-pub fn choose(descent: Descent, positions: [Vector], decimals: Decimals) -> List<Bool> {
-  Descent { cloth, shape, .. } = descent
-  var is_rounded = cloth.is_pinned.map(is_pinned => not is_pinned)
-  var after = List.filled_by(shape.size, point => {
+// The run's last shape, once some of its points have been rounded.
+fn saved_shape(
+  descent: Descent,
+  positions: [Vector],
+  decimals: Decimals,
+  is_rounded: [Bool],
+) -> List<Vector> {
+  List.filled_by(descent.shape.size, point => {
     if is_rounded[point] {
-      as_saved(positions[point], decimals) - cloth.mesh.points[point]
+      as_saved(positions[point], decimals) - descent.cloth.mesh.points[point]
     } else {
-      shape[point]
+      descent.shape[point]
     }
   })
+}
+
+// Returns whether to round each point, given where the run left it.
+pub fn choose(descent: Descent, positions: [Vector], decimals: Decimals) -> List<Bool> {
+  spec cloth = descent.cloth
+  claim result.size == cloth.is_pinned.size
+
+  // A pin keeps all its digits.
+  claim every point, is_pinned in cloth.is_pinned {
+    if is_pinned { not result[point] }
+  }
+
+  claim does_no_harm(
+    cloth,
+    descent.shape,
+    saved_shape(descent, positions, decimals, result),
+    result,
+  )
 
   // Putting a point back can invert another of its triangles, so this goes on until none is.
+  var is_rounded = descent.cloth.is_pinned.map(is_pinned => not is_pinned)
   loop {
-    to_put_back = points_at_fault(cloth, shape, after, is_rounded)
+    after = saved_shape(descent, positions, decimals, is_rounded)
+    to_put_back = points_at_fault(descent.cloth, descent.shape, after, is_rounded)
     if to_put_back.is_empty() { return is_rounded }
-    for point in to_put_back { (is_rounded[point], after[point]) = (false, shape[point]) }
+    for point in to_put_back { is_rounded[point] = false }
   }
 }
