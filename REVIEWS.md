@@ -38,8 +38,8 @@ So the shape is wrong, a pull is 100 times too large, and she'd conclude that he
 ### For the owner to decide
 README.md or NOTES.md names each of these, but the run exits with 0 and gives no warning.
 - **`--decimals` leaves pins long,** though the ticket rounds every coordinate. At `--decimals 4`, 116
-  of the tablecloth's points still have more decimals than that. Is it enough to round them in the
-  file alone? This is the first open question in NOTES.md.
+  of the tablecloth's points still have more decimals than that. Should pins be rounded too?
+  This is the first open question in NOTES.md.
 - **`--decimals` may round hardly anything.** At `--decimals 1`, 469 of the curtain's 484 points have
   more than one decimal. At 2, the ticket's centimeter, 26 of 92 drapes had a free point left long.
   Should it say how many? This bears on the second open question.
