@@ -59,3 +59,76 @@ README.md or NOTES.md names each of these, but the run exits with 0 and gives no
   inverted triangle, and the same summary, pulls and history.
 - Odd options and figures, meshes and places that were malformed or cut short, other line endings,
   pipes, links, results that would replace an input, and four runs at once into one folder.
+
+## 2027-01-07, at ac655dd
+
+The code is as it was for the review above, so its bug still stands. This one looked elsewhere.
+
+### Bug: cloth that falls over is left with tucks in it, and called settled
+A panel of 0.6 by 1.2 m stands upright, and is pinned along its bottom two rows. It needs no
+`--places`. The second mesh is the same panel, leaning at 53° to the floor.
+
+    awk 'BEGIN { for (r = 0; r <= 24; r++) for (c = 0; c <= 12; c++) print "v", c / 20, 0, r / 20
+      for (r = 0; r < 24; r++) for (c = 0; c < 12; c++) { a = r * 13 + c + 1
+        print "f", a, a + 1, a + 13; print "f", a + 1, a + 14, a + 13 } }' > upright.obj
+    awk '$1 == "v" { $3 = 0.6 * $4; $4 = 0.8 * $4 } 1' upright.obj > leaning.obj
+    for mesh in upright leaning; do
+      tmp/main $mesh.obj --pins 1-26 --weight 150 --stretch 2000 --bending 10 --out $mesh
+      grep '^v' $mesh/drape.obj | tail -13    # the hem
+    done
+
+**The right answer** is that it curls over at the pins and hangs straight down, with its hem near
+z = -1.10. Nothing else holds it, and SPEC.md says that cloth that curls over is fine. The program
+finds that shape, with 0.15 J less energy, if `--places` puts the same pins 1 mm higher. README.md
+warns that cloth has several ways to hang and that a snarl can balance, but no real panel hangs
+like this one.
+
+**What it did:** all three runs exit with 0, and say "settled". The cloth weighs 1.059 N.
+
+| Run | z of the hem | Greatest pull | Shape |
+|-|-|-|-|
+| `leaning.obj` | -1.11 | 0.10 N | straight |
+| `upright.obj`, placed 1 mm higher | -1.09 | 0.11 N | straight |
+| `upright.obj` | **-0.91 to -0.93** | **1.29 N** | three tight tucks run slantwise across it |
+
+So the hem is 18 cm too high, and one pin bears more than the whole cloth's weight. Nothing in
+the summary hints at it.
+- Panels and strips of three fabrics, with edges of 10 to 50 mm, hung over a tenth short in 10 of 24
+  upright runs, and at worst a third. So did 8 of 24 at 80°, and none of 72 at 60° or less.
+- With the pins across the middle of the panel, the upper half did the same in 5 of 6 runs.
+- A finer mesh doesn't cure it, and is slow. With edges of 12.5 mm (4,753 points), the upright panel
+  took **6 minutes** and 3,680 steps, and its hem was 5 to 11 cm too high. The leaning one took 17 s.
+
+### For the owner to decide
+README.md or NOTES.md names each of these, but the run exits with 0 and gives no warning.
+- **Bending depends on the mesh far more than README.md's figures suggest.** They are 25% too much
+  sag for halved squares, and 3° to 5° too little droop for very uneven triangles. But this strip of
+  halved squares, with its diagonals along it, droops **20°** in the cantilever test that should give
+  43°. It acts as a fabric nearly three times as stiff, and a finer mesh is no better. With its
+  diagonals across it, it gives 43°. Halved oblongs, five times as wide as long, give 54° to 58°.
+  Should bending be as stiff as she said on any mesh, as stretch is by rule 8?
+
+      awk 'BEGIN { for (i = -2; i <= 38; i++) for (j = 0; j <= 26; j++)
+          if ((i + j) % 2 == 0) { print "v", i / 1000, j / 1000, 0; n[i, j] = ++k }
+        for (i = -1; i < 38; i++) for (j = 0; j <= 26; j++) if ((i + j) % 2) {
+          if (j < 26) print "f", n[i - 1, j], n[i + 1, j], n[i, j + 1]
+          if (j > 0) print "f", n[i + 1, j], n[i - 1, j], n[i, j - 1] } }' > bias.obj
+      tmp/main bias.obj --pins 1-41 --weight 150 --stretch 2000 --bending 10 --out bias
+      grep '^v' bias/drape.obj | tail -1 | awk '{ print atan2(-$4, $2) * 57.3, "degrees" }'
+
+- **The standard drape test depends on the mesh too,** even with even triangles. A 30 cm disc of the
+  examples' fabric, pinned over its middle 18 cm, has a drape coefficient of 0.50, 0.65 and 0.71
+  with edges of 15, 7.5 and 3.75 mm. Should README.md say how fine a mesh has to be?
+- **A second `--places` drops the first,** though a second `--pins` adds to the first. With the
+  curtain's hooks split between two files, it settles on four of its seven hooks. Should the files
+  be joined, or the run refused?
+
+### What else was tried, and found sound
+- About 500 flared, pegged, gathered and tilted skirts. Each hung downward. The oval waists were
+  too tight in places, and the greatest stretch showed that.
+- 320 hammocks, canopies and curtains on bay, corner, arched and sloping rails, some on meshes of
+  random points. All settled, with at most 5% of stretch.
+- 400 ribbons, rings, frames, fringes, spirals and sheets held by `--pins`, each facing two ways.
+  None stalled. Only those that stood steeply differed by over 5% in energy.
+- 60 strips that topple at once, `--decimals` on 22,801 points, a mistyped place, tolerances from 0.9
+  to 1e-14, places on standard input, a name that isn't UTF-8, and a link or a folder in a result's way.
