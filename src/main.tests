@@ -400,6 +400,17 @@ test "listed pins stay where they lie, unless they're placed" with scenarios {
   })
 }
 
+test "refuses a second --places" with scenarios {
+  with_mesh(obj.format(swatches.grid(2, 2)), () => {
+    write_file("left.csv", "point,x,y,z\n1,0,0,1\n4,0,0.1,1\n7,0,0.2,1\n")
+    write_file("right.csv", "point,x,y,z\n3,0.2,0,1\n8,0.1,0.2,1\n9,0.2,0.2,1\n")
+    expect_refusal(
+      "in.obj --places left.csv --places right.csv {cotton} --out o",
+      "--places was given twice (see --help)",
+    )
+  })
+}
+
 test "needs pins or places" with scenarios {
   with_mesh(
     square,
