@@ -411,6 +411,36 @@ test "refuses a second --places" with scenarios {
   })
 }
 
+// A way to name one more pin on the command line.
+type Naming = listed | placed | placed_with_equals
+
+test "no pin that's named is dropped, whichever options name it" (namings: List<Naming>)
+    with scenarios {
+  sheet = swatches.grid(3, 3)
+  with_mesh(obj.format(sheet), () => {
+    var options = "--pins 1-5", named = List.filled_by(5, at => F64(at + 1)), files = 0
+    for at, naming in namings.first_items(4) {
+      (pin, place) = (at + 6, sheet.points[at + 5])
+      write_file("{pin}.csv", "point,x,y,z\n{pin},{place.x},{place.y},{place.z}\n")
+      options.add(match naming {
+        :listed => " --pins {pin}"
+        :placed => " --places {pin}.csv"
+        :placed_with_equals => " --places={pin}.csv"
+      })
+
+      named.push(F64(pin))
+      if naming is not :listed { files += 1 }
+    }
+
+    run = run_command("in.obj {options} {cotton} --max-steps 0 --out o")
+    if run.exit_code == 2 {
+      expect files > 1 and run.stderr.contains("--places") and all_saved().all(file => file is none)
+    } else {
+      expect table_of(:pulls).map(row => row[0]) == named
+    }
+  })
+}
+
 test "needs pins or places" with scenarios {
   with_mesh(
     square,
