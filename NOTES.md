@@ -53,7 +53,8 @@
   within 1/10,000 of a radian of shut. With `--decimals`, even a coordinate that keeps its digits has
   no exponent.
 - Weight and both stiffnesses have to be above zero.
-- If an option other than `--pins` is given twice, the last one counts.
+- A second `--places` is refused, even if it names the same file. If an option other than that or
+  `--pins` is given twice, the last one counts.
 - In the input, a distance of up to 1/10,000 of a piece's size counts as none, in deciding whether
   it's flat and whether its pins are in line. A triangle has collapsed if its height is at most
   1/10,000 of its longest side.

@@ -226,6 +226,14 @@ fn run(options: Options) -> u8 {
   if drape.ending is :settled { exit_settled } else { exit_not_settled }
 }
 
+// Only the last would be read. A list in Options would catch that, but `--help` would then say that
+// the option can be repeated.
+fn has_second_places() -> Bool {
+  arguments = Env.args()
+  options_end = arguments.find_where(word => word == "--") else arguments.size
+  arguments[..options_end].count(word => word.cut('=').0 == "--places") > 1
+}
+
 fn main() -> u8 {
   // Unless it stops at the options, as for `--help`, it only exits with 0 if the run that was asked
   // for settled and was saved, and with 1 if that was saved but didn't settle.
@@ -240,5 +248,9 @@ fn main() -> u8 {
   claim if result == 2 { save never called }
 
   options = cli.read<Options>("drape") catch e { return cli.report(e) }
+  if has_second_places() {
+    return cli.report(cli.invalid("drape", "--places was given twice"))
+  }
+
   run(options)
 }
