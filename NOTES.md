@@ -1,12 +1,5 @@
 # Notes
 
-## Open questions
-- Should `--decimals` round pins too? The ticket rounds every coordinate, but rule 5 saves each pin
-  exactly at its place. For now rule 5 wins, so a pin whose place has more than N decimals keeps them.
-- Should `--decimals` round a point even if that collapses a triangle or turns one inside out, as a
-  centimeter can on a fine mesh? Rule 2 forbids that in the saved shape, and rule 10 forbids refusing
-  the run. For now such a triangle's corners keep all their digits, and the other points are rounded.
-
 ## Rules that must always hold
 1. The energy never rises from one accepted step to the next.
 2. A mesh with a collapsed or inside-out triangle is refused, and no step makes one, from the flat
@@ -49,6 +42,8 @@
   are within rounding error of each other are a tie.
 - `--decimals` rounds the exact value that was computed. So 0.125 is a tie at two decimals, and gives
   0.13. But 0.15 is held as 0.14999999999999999…, and gives 0.1 at one.
+- `--decimals` leaves a pin all its digits, and the corners of a triangle that rounding would harm.
+  It gives no warning of that.
 - For rule 2, rounding counts as one more step, which also may not leave two neighboring triangles
   within 1/10,000 of a radian of shut. With `--decimals`, even a coordinate that keeps its digits has
   no exponent.
