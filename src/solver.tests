@@ -3,7 +3,7 @@ import ./geometry { vector }
 import ./hanging { hang }
 import ./mesh { Mesh }
 import ./swatches {
-  Figures, Layout, beside, cotton, grid, moved, pinned, points_where, rectangle, tilted,
+  Figures, Layout, beside, bias, cotton, grid, moved, pinned, points_where, rectangle, tilted,
   uneven_grid,
 }
 
@@ -62,6 +62,30 @@ test "a limp strip droops as far if its triangles are equilateral or uneven" {
   corner = mesh.points.find_where(p => p.x > 21.9 * cell) else panic("the strip has an end")
   droop = (-shape[corner].z).atan2(20.0 * cell + shape[corner].x).to_degrees()
   expect droop.is_near(43.0, 2.0)
+}
+
+// Pins a level strip as far as `edge`, and checks the angle from there to each point of its tip.
+// For 38 mm of cotton, the exact elastica gives 41.7°, and Peirce's formula 43°.
+fn expect_standard_droop(mesh: Mesh, edge: F64) {
+  shape = settle(pinned(mesh, points_where(mesh, p => p.x <= edge + 1e-9))).descent.shape
+  tip = mesh.points.map(p => p.x).max() else panic("the strip has points")
+  expect (tip - edge).is_near(0.038, 1e-9)
+  for point, place in mesh.points {
+    if place.x > tip - 1e-9 {
+      expect 40.0 <= (-shape[point].z).atan2(0.038 + shape[point].x).to_degrees() <= 46.0
+    }
+  }
+}
+
+test "a strip droops as far on the bias, in halved oblongs, or in equilateral triangles" {
+  set_time_limit(120s)
+  in_millimeters = each(
+    bias(40, 26, (_, _) => true),
+    moved(grid(40, 5, 1.0), p => vector(p.x, 5.0 * p.y, 0.0)),
+    moved(rectangle(40, 30, 1.0, :edges_along), p => vector(p.x, p.y * 26.0 / 30.0, 0.0)),
+  )
+
+  expect_standard_droop(moved(in_millimeters, p => p * 0.001), edge: 0.002)
 }
 
 test "a hanging strip lengthens as a rod does" {

@@ -167,6 +167,33 @@ pub fn rectangle(columns: Size, rows: Size, cell: F64, layout: Layout) -> Mesh {
   moved(mesh, p => p * cell)
 }
 
+// A level rectangle of halved squares on the bias. It has every other point of a grid of unit
+// squares, numbered along y first. `is_along` says whether the diagonal with this middle runs along x.
+pub fn bias(columns: Size, rows: Size, is_along: fn(Int, Int) -> Bool) -> Mesh {
+  var mesh = Mesh { points: [], triangles: [] }, numbers = Map<(Int, Int), Size>()
+  for x in 0..=columns {
+    for y in x % 2..=rows by 2 {
+      numbers[(x, y)] = mesh.points.size
+      mesh.points.push(vector(F64(x), F64(y), 0.0))
+    }
+  }
+
+  for x in 0..=columns {
+    for y in (x + 1) % 2..=rows by 2 {
+      // A square that a side of the rectangle cuts has its diagonal along that side.
+      runs_along = y == 0 or y == rows or (0 < x < columns and is_along(x, y))
+      (dx, dy) = if runs_along { (1, 0) } else { (0, 1) }
+      for sign in [1, -1] {
+        (across, up) = (sign * dx, sign * dy)
+        corners = [(x - across, y - up), (x + across, y + up), (x - up, y + across)]
+        if corners.filter_map(at => try numbers.get(at)) is [a, b, c] { mesh.triangles.push([a, b, c]) }
+      }
+    }
+  }
+
+  mesh
+}
+
 // Moves a level sheet's points up and down, by nearly as much as a flat pattern's may be.
 pub fn bumpy(mesh: Mesh, seed: Int) -> Mesh {
   size = mesh.extent(List.filled_by(mesh.points.size, point => Size(point)))
