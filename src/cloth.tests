@@ -1,5 +1,6 @@
 import ./swatches {
-  Figures, Layout, bumpy, cotton, grid, jelly, moved, noise, pinned, rectangle, tilted, uneven_grid,
+  Aspect, Diagonals, Figures, Layout, bumpy, cotton, grid, jelly, moved, noise, oblongs, pinned,
+  rectangle, tilted, uneven_grid,
 }
 
 // Returns the shape that puts each point of the pattern where `place` says.
@@ -80,6 +81,33 @@ test "a strip that's rolled up has the energy of its bending stiffness" {
 
   area = 0.2 * 0.002
   expect (energy.bending / (0.5 * cotton.bending / (radius * radius) * area)).is_near(1.0, 0.01)
+}
+
+// Rolls a level sheet around a cylinder of this radius, so that it curves along the bearing.
+fn rolled(cloth: Cloth, bearing: u16, radius: F64) -> List<Vector> {
+  along = vector(F64(bearing).to_radians().cos(), F64(bearing).to_radians().sin(), 0.0)
+  shape_by(cloth, p => {
+    angle = p.dot(along) / radius
+    p + along * (radius * (angle.sin() - angle)) + vector(0.0, 0.0, radius * (1.0 - angle.cos()))
+  })
+}
+
+test "any regular mesh is as stiff to roll up as its fabric, in any direction" (
+  aspect: Aspect,
+  diagonals: Diagonals,
+  figures: Figures,
+  bearing: u16,
+) {
+  (length, width, fabric) = (0.01, 0.01 / F64(aspect), figures.fabric())
+
+  // These sheets' edges cancel out, which leaves the energy of four oblongs in the middle.
+  energy = [(8, 8, 1.0), (8, 6, -1.0), (6, 8, -1.0), (6, 6, 1.0)].sum(((columns, rows, sign)) => {
+    mesh = oblongs(columns, rows, length, width, diagonals)
+    cloth = pinned(mesh, "1,{columns + 1},{mesh.points.size}", fabric)
+    sign * cloth.energy(rolled(cloth, bearing, radius: 1.0)).bending
+  })
+
+  expect (energy / (0.5 * fabric.bending * 4.0 * length * width)).is_near(1.0, 0.01)
 }
 
 test "a triangle that's shrunk has the energy that README.md gives for pushing and squashing" {

@@ -3,8 +3,8 @@ import ./geometry { vector }
 import ./hanging { hang }
 import ./mesh { Mesh }
 import ./swatches {
-  Figures, Layout, beside, bias, cotton, grid, moved, pinned, points_where, rectangle, tilted,
-  uneven_grid,
+  Aspect, Diagonals, Figures, Layout, beside, bias, cotton, grid, moved, oblongs, pinned,
+  points_where, rectangle, tilted, uneven_grid,
 }
 
 const usual = Limits { tolerance: 1e-4, max_steps: 2000 }
@@ -86,6 +86,35 @@ test "a strip droops as far on the bias, in halved oblongs, or in equilateral tr
   )
 
   expect_standard_droop(moved(in_millimeters, p => p * 0.001), edge: 0.002)
+}
+
+// The triangles of a strip that's cut for the cantilever test.
+type Cut =
+  | oblongs_along(aspect: Aspect, diagonals: Diagonals)
+  | oblongs_across(aspect: Aspect, diagonals: Diagonals)
+  | on_the_bias(diagonals: Diagonals)
+  | equilateral_along
+  | equilateral_across
+
+// Half the number of triangles along the overhang.
+type Pairs = Int where 10 <= it <= 16
+
+test "any regular strip droops as far, whichever way its mesh runs" (cut: Cut, pairs: Pairs) {
+  (cell, columns) = (0.038 / F64(pairs), pairs + 2)
+  mesh = match cut {
+    :oblongs_along(aspect, diagonals) => oblongs(columns, 4, cell, cell / F64(aspect), diagonals)
+    :oblongs_across(aspect, diagonals) => oblongs(columns, 4, cell, cell * F64(aspect), diagonals)
+    :on_the_bias(diagonals) => {
+      unit = bias(2 * columns, 8, (x, y) => diagonals.flips((x + y) / 2, (x - y + 8) / 2))
+      moved(unit, p => p * (cell / 2.0))
+    }
+    :equilateral_along =>
+      moved(rectangle(columns, 4, cell, :edges_along), p => vector(p.x, p.y * 0.75.sqrt(), 0.0))
+    :equilateral_across =>
+      moved(rectangle(columns, 4, cell, :edges_across), p => vector(p.x, p.y / 0.75.sqrt(), 0.0))
+  }
+
+  expect_standard_droop(mesh, edge: 2.0 * cell)
 }
 
 test "a hanging strip lengthens as a rod does" {

@@ -123,6 +123,31 @@ fn flip_square(edit mesh: Mesh, square: Size) {
   mesh.triangles[2 * square + 1] = [low, high + 1, high]
 }
 
+// Which squares of a grid are cut along their other diagonal.
+pub type Diagonals = alike(is_flipped: Bool) | by_row | by_column | checkered
+
+pub fn Diagonals.flips(self, column: Int, row: Int) -> Bool {
+  match self {
+    :alike(is_flipped) => is_flipped
+    :by_row => row % 2 == 1
+    :by_column => column % 2 == 1
+    :checkered => (column + row) % 2 == 1
+  }
+}
+
+// How many times as long as it's wide an oblong is.
+pub type Aspect = Int where 1 <= it <= 5
+
+// A level grid of halved oblongs, each of which is `length` along x by `width` along y.
+pub fn oblongs(columns: Size, rows: Size, length: F64, width: F64, diagonals: Diagonals) -> Mesh {
+  var mesh = grid(columns, rows, 1.0)
+  for square in 0..columns * rows {
+    if diagonals.flips(square % columns, square / columns) { flip_square(edit mesh, square) }
+  }
+
+  moved(mesh, p => vector(p.x * length, p.y * width, 0.0))
+}
+
 // A grid of unit squares whose every other row is slid along by half of one, apart from its ends.
 fn staggered(columns: Size, rows: Size) -> Mesh {
   var mesh = grid(columns, rows, 1.0)
