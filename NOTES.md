@@ -18,6 +18,9 @@
 9. With `--decimals N`, no saved coordinate is more than half a unit of the Nth decimal from the
    computed one.
 10. The exit code, the summary, pins.csv and energy.csv are the same with `--decimals` as without it.
+11. Cloth is as stiff to bend as I said, whichever way a regular mesh runs. With about 20 triangles
+    or more along the overhang, the cantilever test gives 40° to 46° on nearly equilateral triangles,
+    halved squares, and halved oblongs up to five to one.
 
 ## Other rules
 - Two pins, or one straight row of them, are too few, even if the row is level.

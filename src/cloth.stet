@@ -1,5 +1,7 @@
 // A pinned pattern of some fabric, with its energy and forces in any shape.
 import math
+import ./bending { Plate }
+import ./curvature { Joint }
 import ./folding { Arms, Hinge }
 import ./geometry { Shape, Vector, negligible, vector }
 import ./mesh { Mesh, Side }
@@ -28,6 +30,7 @@ pub type Cloth {
   pub readonly membranes: List<Membrane>,
   pub readonly facets: List<Facet>,
   pub readonly hinges: List<Hinge>,
+  pub readonly plates: List<Plate>,
 }
   claim @is_pinned.size == @mesh.points.size and @places.size == @mesh.points.size
 
@@ -62,8 +65,7 @@ fn point_weights(mesh: Mesh, fabrics: [Fabric]) -> List<F64> {
   weights
 }
 
-// Returns the area beside an edge over the square of its length. Scaling the stiffnesses by this
-// makes a fabric's figures mean the same on a fine mesh as on a coarse one.
+// Returns the area beside an edge over the square of its length.
 fn breadth(mesh: Mesh, sides: [Side]) -> F64 {
   edge = mesh.points[sides[0].to] - mesh.points[sides[0].from]
   math.sum_of(sides, side => mesh.area_vector(side.triangle).length()) / edge.length_squared()
@@ -88,6 +90,23 @@ fn make_membrane(facet: Facet, fabric: Fabric) -> Membrane {
   Membrane(facet.points, facet.flat, fabric.stretch, fabric.slack_stiffness(facet.flat))
 }
 
+fn make_hinge(mesh: Mesh, joint: Joint) -> Hinge {
+  Joint { left, right } = joint
+  origin = mesh.points[left.from]
+  arms = Arms {
+    edge: mesh.points[left.to] - origin,
+    left: mesh.points[left.apex] - origin,
+    right: mesh.points[right.apex] - origin,
+  }
+
+  Hinge {
+    points: [left.from, left.to, left.apex, right.apex],
+    flat: arms,
+    flat_fold: arms.fold(),
+    triangle: right.triangle,
+  }
+}
+
 // Fails if the pins don't hold every piece.
 pub fn Cloth.new(flat: Pattern, pinning: Pinning, fabric: Fabric) -> Cloth {
   claim if succeeds { pins.hold_every_piece(flat, pinning) }
@@ -110,33 +129,22 @@ pub fn Cloth.remade(self, fabrics: [Fabric]) -> Cloth {
 fn cut_out(mesh: Mesh, pinning: Pinning, fabrics: [Fabric]) -> Cloth {
   require pinning.is_pinned.size == mesh.points.size, pinning.places.size == mesh.points.size
 
-  var hinges = List<Hinge>()
+  var joints = List<Joint>()
   for sides in mesh.edges() {
-    fabric = fabrics[sides[0].triangle]
-
     // The cloth's stiffness against pulling this edge's ends apart has to fit in a float.
-    scale = breadth(mesh, sides)
-    if not (fabric.stretch * scale).is_finite() { fail OutOfRange {} }
-    if sides is [left, right] {
-      origin = mesh.points[left.from]
-      arms = Arms {
-        edge: mesh.points[left.to] - origin,
-        left: mesh.points[left.apex] - origin,
-        right: mesh.points[right.apex] - origin,
-      }
-
-      hinges.push(Hinge {
-        points: [left.from, left.to, left.apex, right.apex],
-        flat: arms,
-        flat_fold: arms.fold(),
-        stiffness: fabric.bending / scale,
-        triangle: right.triangle,
-      })
-    }
+    stiffness = fabrics[sides[0].triangle].stretch * breadth(mesh, sides)
+    if not stiffness.is_finite() { fail OutOfRange {} }
+    if sides is [left, right] { joints.push(Joint { left, right }) }
   }
 
+  hinges = joints.map(joint => make_hinge(mesh, joint))
+  terms = curvature.terms(mesh, joints, pinning.is_pinned)
   facets = List.filled_by(mesh.triangles.size, at => make_facet(mesh, at, fabrics[at]))
   membranes = List.filled_by(facets.size, at => make_membrane(facets[at], fabrics[at]))
+  plates = List.filled_by(facets.size, at => {
+    Plate(terms[at], hinges, fabrics[at].bending * facets[at].flat_area)
+  })
+
   cloth = Cloth {
     mesh,
     is_pinned: pinning.is_pinned,
@@ -145,6 +153,7 @@ fn cut_out(mesh: Mesh, pinning: Pinning, fabrics: [Fabric]) -> Cloth {
     membranes,
     facets,
     hinges,
+    plates,
   }
 
   has_weight =
@@ -173,20 +182,21 @@ pub fn Cloth.is_at_places(self, shape: Shape) -> Bool {
 }
 
 pub fn Cloth.energy(self, shape: Shape) -> Energy {
-  var height = math.ExactSum.new(), stretch = math.ExactSum.new(), bending = math.ExactSum.new()
+  var height = math.ExactSum.new(), stretch = math.ExactSum.new(), curving = math.ExactSum.new()
   for point, weight in @weights { height.add_product(weight, shape[point].z) }
   for membrane in @membranes { stretch.add(membrane.energy(shape)) }
   for facet in @facets { stretch.add(facet.energy(shape)) }
-  for hinge in @hinges { bending.add(hinge.energy(shape)) }
+  bends = bending.bends(@hinges, shape)
+  for plate in @plates { curving.add(plate.energy(bends)) }
 
   var total = copy height
   total.merge(stretch)
-  total.merge(bending)
+  total.merge(curving)
   Energy {
     total: total.value(),
     gravity: height.value(),
     stretch: stretch.value(),
-    bending: bending.value(),
+    bending: curving.value(),
   }
 }
 
@@ -195,7 +205,7 @@ pub fn Cloth.forces(self, shape: Shape) -> List<Vector> {
   var forces = @weights.map(weight => vector(0.0, 0.0, -weight))
   for membrane in @membranes { membrane.add_forces(shape, edit forces) }
   for facet in @facets { facet.add_forces(shape, edit forces) }
-  for hinge in @hinges { hinge.add_forces(shape, edit forces) }
+  bending.add_forces(@plates, @hinges, shape, edit forces)
   forces
 }
 
@@ -204,7 +214,7 @@ pub fn Cloth.stiffness(self, shape: Shape) -> Matrix {
   var matrix = Matrix(shape.size)
   for membrane in @membranes { membrane.add_stiffness(shape, edit matrix) }
   for facet in @facets { facet.add_stiffness(shape, edit matrix) }
-  for hinge in @hinges { hinge.add_stiffness(shape, edit matrix) }
+  bending.add_stiffness(@plates, @hinges, shape, edit matrix)
   matrix
 }
 

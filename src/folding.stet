@@ -1,8 +1,9 @@
-// Each edge between two triangles is a hinge, whose energy is stiffness * bend^2 / 2. The bend is
+// Each edge between two triangles is a hinge. Its bend, which bending.stet turns into energy, is
 // how much its fold has changed from the pattern's.
 //
 // The fold is 2 tan(angle / 2). That's close to the angle while it's small, but grows without limit
 // as the triangles close up, which keeps one from being pressed through the other.
+import arrays
 import ./geometry { Block, Shape, Vector, outer }
 import ./sparse { Matrix }
 
@@ -10,7 +11,6 @@ pub data Hinge {
   points: [Size; 4],  // the edge's two ends, and then each triangle's apex
   flat: Arms,         // in the flat pattern
   flat_fold: F64,     // the fold that rounded coordinates leave in the pattern
-  stiffness: F64,     // N m
   triangle: Size,     // one of the two, to name in messages
 }
 
@@ -100,32 +100,27 @@ pub fn Hinge.gap(self, shape: Shape) -> F64 {
   (pose.left.outward - pose.right.outward).length()
 }
 
-pub fn Hinge.energy(self, shape: Shape) -> F64 {
-  bend = @fold(shape) - @flat_fold
-  0.5 * @stiffness * bend * bend
-}
+pub fn Hinge.bend(self, shape: Shape) -> F64 { @fold(shape) - @flat_fold }
 
-// The derivative of the energy by the angle.
-fn Hinge.moment(self, fold: F64) -> F64 {
-  @stiffness * (fold - @flat_fold) * (1.0 + 0.25 * fold * fold)
-}
+// The derivative of the fold by the angle.
+fn fold_slope(fold: F64) -> F64 { 1.0 + 0.25 * fold * fold }
 
-pub fn Hinge.add_forces(self, shape: Shape, edit forces: [Vector]) {
+// Returns the derivative of the bend by the position of each point.
+pub fn Hinge.bend_gradients(self, shape: Shape) -> [Vector; 4] {
   pose = @pose(shape)
-  moment = @moment(pose.fold())
-  for k, point in @points { forces[point] -= pose.angle_gradient(k) * moment }
+  slope = fold_slope(pose.fold())
+  arrays.map([0, 1, 2, 3], k => pose.angle_gradient(k) * slope)
 }
 
-pub fn Hinge.add_stiffness(self, shape: Shape, edit matrix: Matrix) {
+// Adds the second derivative of the bend, times the moment that resists it.
+pub fn Hinge.add_stiffness(self, shape: Shape, moment: F64, edit matrix: Matrix) {
   pose = @pose(shape)
   fold = pose.fold()
-  moment_slope =
-    @stiffness * (1.0 + 0.25 * fold * fold) * (1.0 + (0.75 * fold - 0.5 * @flat_fold) * fold)
   for j in 0..4 {
     for k in 0..=j {
-      block = outer(pose.angle_gradient(j), pose.angle_gradient(k)) * moment_slope
-        + pose.angle_hessian(j, k) * @moment(fold)
-      matrix.add(@points[j], @points[k], block)
+      block = outer(pose.angle_gradient(j), pose.angle_gradient(k)) * (0.5 * fold)
+        + pose.angle_hessian(j, k)
+      matrix.add(@points[j], @points[k], block * (moment * fold_slope(fold)))
     }
   }
 }

@@ -37,10 +37,8 @@ fn tip_motion(mesh: Mesh, fabric: Fabric) -> Vector {
 test "a stiff strip sags as far as a beam does" {
   card = Fabric { ..cotton, bending: 0.01 }
   beam = card.density * 9.80665 * 0.1.powi(4) / (8.0 * card.bending)
-  expect (-tip_motion(strip(101, 0.001), card).z / beam).is_near(1.0, 0.03)
-
-  // Diagonals that all lean one way let it twist, which saves a fifth of the energy of bending.
-  expect (-tip_motion(grid(101, 2, 0.001), card).z / beam).is_near(1.25, 0.03)
+  mesh = each(strip(101, 0.001), grid(101, 2, 0.001))
+  expect (-tip_motion(mesh, card).z / beam).is_near(1.0, 0.03)
 }
 
 // In Peirce's cantilever test, a strip that overhangs by twice its bending length droops by 43°.
@@ -82,7 +80,7 @@ test "a strip droops as far on the bias, in halved oblongs, or in equilateral tr
   in_millimeters = each(
     bias(40, 26, (_, _) => true),
     moved(grid(40, 5, 1.0), p => vector(p.x, 5.0 * p.y, 0.0)),
-    moved(rectangle(40, 30, 1.0, :edges_along), p => vector(p.x, p.y * 26.0 / 30.0, 0.0)),
+    moved(rectangle(40, 8, 1.0, :edges_along), p => vector(p.x, p.y * 0.75.sqrt(), 0.0)),
   )
 
   expect_standard_droop(moved(in_millimeters, p => p * 0.001), edge: 0.002)

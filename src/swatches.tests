@@ -193,7 +193,8 @@ pub fn rectangle(columns: Size, rows: Size, cell: F64, layout: Layout) -> Mesh {
 }
 
 // A level rectangle of halved squares on the bias. It has every other point of a grid of unit
-// squares, numbered along y first. `is_along` says whether the diagonal with this middle runs along x.
+// squares, numbered along y first. `is_along` says whether the diagonal with this middle runs along
+// x.
 pub fn bias(columns: Size, rows: Size, is_along: fn(Int, Int) -> Bool) -> Mesh {
   var mesh = Mesh { points: [], triangles: [] }, numbers = Map<(Int, Int), Size>()
   for x in 0..=columns {
@@ -211,7 +212,9 @@ pub fn bias(columns: Size, rows: Size, is_along: fn(Int, Int) -> Bool) -> Mesh {
       for sign in [1, -1] {
         (across, up) = (sign * dx, sign * dy)
         corners = [(x - across, y - up), (x + across, y + up), (x - up, y + across)]
-        if corners.filter_map(at => try numbers.get(at)) is [a, b, c] { mesh.triangles.push([a, b, c]) }
+        if corners.filter_map(at => try numbers.get(at)) is [a, b, c] {
+          mesh.triangles.push([a, b, c])
+        }
       }
     }
   }

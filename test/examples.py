@@ -5,6 +5,7 @@ This shares no code with the program. It works from positions and angles, and fi
 nudging a point and seeing how the energy changes.
 """
 import csv
+import functools
 import math
 import os
 import shutil
@@ -19,7 +20,7 @@ LOAD, STRETCH, BENDING = 0.15 * 9.80665, 2000, 10e-6
 def read_mesh(path):
     lines = [line.split() for line in open(path)]
     points = [[float(x) for x in line[1:]] for line in lines if line[0] == "v"]
-    return points, [[int(n) - 1 for n in line[1:]] for line in lines if line[0] == "f"]
+    return points, [tuple(int(n) - 1 for n in line[1:]) for line in lines if line[0] == "f"]
 
 
 def read_table(path):
@@ -62,21 +63,115 @@ def triangle_energy(corners):
     return flat_area * (LOAD * rise + stretch + STRETCH * max(0.5 - kept, 0) ** 4 / kept)
 
 
-def edge_energy(ends, beside):
-    if len(beside) == 1:
-        return 0
-    length = math.dist(*(flat[end] for end in ends))
-    flat_area = sum(area(flat, corners) for corners in beside)
-    normals = [[x / area(hung, corners) for x in face(hung, corners)] for corners in beside]
-    angle = 2 * math.asin(math.dist(*normals) / 2)
-    return BENDING * length**2 / flat_area * (2 * math.tan(angle / 2)) ** 2 / 2
+def dot(a, b):
+    return sum(x * y for x, y in zip(a, b))
+
+
+def solve(matrix, right):
+    """Solves a small positive definite system by elimination."""
+    rows = [[*row, value] for row, value in zip(matrix, right)]
+    for k, pivot in enumerate(rows):
+        pivot[:] = [x / pivot[k] for x in pivot]
+        for row in rows[:k] + rows[k + 1 :]:
+            row[:] = [x - row[k] * y for x, y in zip(row, pivot)]
+    return [row[-1] for row in rows]
+
+
+def sides(corners):
+    return [frozenset((corners[k - 1], corners[k])) for k in range(3)]
+
+
+# Both patterns are level. These are the heights of cloth with each part of a curvature.
+BOWLS = [lambda x, y: x * x / 2, lambda x, y: y * y / 2, lambda x, y: x * y / math.sqrt(2)]
+
+
+def inward(ends, corners):
+    """Returns the direction from a side into its triangle, and the triangle's height above it."""
+    (a, b), (apex,) = (flat[end] for end in ends), set(corners) - ends
+    normal = [(a[1] - b[1]) / math.dist(a, b), (b[0] - a[0]) / math.dist(a, b)]
+    height = dot(normal, [flat[apex][k] - a[k] for k in range(2)])
+    return [math.copysign(1, height) * x for x in normal], abs(height)
+
+
+def bowl_tilts(ends, corners):
+    """Lays a triangle in each bowl, centered on this side, and measures its slope away from it."""
+    middle = [sum(flat[end][k] for end in ends) / 2 for k in range(2)]
+    offsets = [[flat[corner][k] - middle[k] for k in range(2)] for corner in corners]
+    faces = [face([[*at, bowl(*at)] for at in offsets], range(3)) for bowl in BOWLS]
+    return [-dot(up, inward(ends, corners)[0]) / up[2] for up in faces]
+
+
+def bowl_bends(ends):
+    return [sum(tilts) for tilts in zip(*(bowl_tilts(ends, corners) for corners in edges[ends]))]
+
+
+@functools.cache
+def tilt_shares(ends, corners):
+    """Returns how much of the bend at each edge goes into a triangle's tilt at this side."""
+    (other,) = set(edges[ends]) - {corners}
+    heights = [inward(ends, beside)[1] for beside in (corners, other)]
+    gives = [h / (3 if pinned >= set(c) else 1) for h, c in zip(heights, (corners, other))]
+    shares = defaultdict(float, {ends: gives[0] / sum(gives)})
+    part = heights[0] / sum(heights)
+    missed = [tilt - part * bend for tilt, bend in zip(bowl_tilts(ends, corners), bowl_bends(ends))]
+    if math.hypot(*missed) < 0.01 * sum(heights):
+        return shares
+
+    near = {edge: bowl_bends(edge) for edge in sides(corners) + sides(other) if edges[edge][1:]}
+    weights = {edge: math.dist(*(flat[end] for end in edge)) ** 2 for edge in near}
+    weights = {edge: weights[edge] / sum(area(flat, c) for c in edges[edge]) for edge in near}
+    ridge = 1e-3 * sum(weights[edge] * dot(bends, bends) for edge, bends in near.items())
+    normal = [
+        [sum(weights[e] * b[i] * b[j] for e, b in near.items()) + ridge * (i == j) for j in range(3)]
+        for i in range(3)
+    ]
+    reading = solve(normal, missed)
+    for edge, bends in near.items():
+        shares[edge] += weights[edge] * dot(bends, reading)
+    return shares
+
+
+@functools.cache
+def unit_curvature(ends, corners):
+    """Returns the four entries of the matrix that a tilt of 1 at this side adds."""
+    normal, height = inward(ends, corners)
+    return [2 * x * y / height for x in normal for y in normal]
+
+
+def bend(ends):
+    first, second = edges[ends]
+    normals = [[x / area(hung, c) for x in face(hung, c)] for c in (first, second)]
+    (apex,), start = set(second) - ends, hung[min(ends)]
+    lift = dot(normals[0], [x - y for x, y in zip(hung[apex], start)])
+    return math.copysign(2 * math.tan(math.asin(math.dist(*normals) / 2)), lift)
+
+
+def bending_energy(corners, bend_at):
+    curvature, loose = [0] * 4, []
+    for ends in sides(corners):
+        unit = unit_curvature(ends, corners)
+        if len(edges[ends]) == 1:
+            loose.append(unit)
+        else:
+            tilt = sum(share * bend_at(edge) for edge, share in tilt_shares(ends, corners).items())
+            curvature = [x + tilt * y for x, y in zip(curvature, unit)]
+
+    tilts = solve([[dot(a, b) for b in loose] for a in loose], [-dot(a, curvature) for a in loose])
+    for tilt, unit in zip(tilts, loose):
+        curvature = [x + tilt * y for x, y in zip(curvature, unit)]
+    return BENDING * area(flat, corners) * dot(curvature, curvature) / 2
+
+
+def neighbors(some_triangles):
+    return {other for corners in some_triangles for ends in sides(corners) for other in edges[ends]}
 
 
 def energy_of(some_triangles):
-    its_edges = {frozenset((c[k - 1], c[k])) for c in some_triangles for k in range(3)}
+    """Includes the bending of each triangle whose curvature could depend on these."""
+    bend_at = functools.cache(bend)
     return math.fsum(
         [triangle_energy(corners) for corners in some_triangles]
-        + [edge_energy(ends, edges[ends]) for ends in its_edges]
+        + [bending_energy(corners, bend_at) for corners in neighbors(neighbors(some_triangles))]
     )
 
 
@@ -94,7 +189,7 @@ def force_on(point, around, nudge=1e-10):
 
 def drape(name, pinning):
     """Runs an example, loads its shapes, and returns its summary."""
-    global flat, triangles, hung, edges
+    global flat, triangles, hung, edges, pinned
     command = f"examples/{name}.obj {pinning} {FABRIC}".split()
     subprocess.run([os.environ["PROGRAM"], *command, "--out", "result"], check=True)
     flat, triangles = read_mesh(f"examples/{name}.obj")
@@ -103,8 +198,11 @@ def drape(name, pinning):
 
     edges = defaultdict(list)
     for corners in triangles:
-        for k in range(3):
-            edges[frozenset((corners[k - 1], corners[k]))].append(corners)
+        for ends in sides(corners):
+            edges[ends].append(corners)
+    pinned = {int(row[0]) - 1 for row in read_table("result/pins.csv")}
+    tilt_shares.cache_clear()
+    unit_curvature.cache_clear()
     return open("result/summary.txt").read()
 
 
