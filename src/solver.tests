@@ -213,6 +213,16 @@ test "a strip that leans curls right over" {
   expect hung.area_vector(39).dot(mesh.area_vector(39)) < 0.0
 }
 
+const chiffon = Fabric { density: 0.04, stretch: 500.0, bending: 5e-7 }
+
+test "an upright panel falls over its pins and hangs without tucks" {
+  set_time_limit(120s)
+  (pins, fabric, highest) = each(("1-26", cotton, -1.04), ("157-182", chiffon, 0.13))
+  panel = moved(grid(12, 24, 0.05), p => vector(p.x, 0.0, p.y))
+  top = settle(pinned(panel, pins, fabric)).descent.shape.last_items(13)
+  expect top.all(offset => 1.2 + offset.z < highest)
+}
+
 // A strip buckles under its own weight once it's taller than 1.99 times its bending length.
 test "a strip that stands exactly upright stays up only if it's short" {
   bending_length = (cotton.bending / (cotton.density * 9.80665)).cbrt()
