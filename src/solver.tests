@@ -223,6 +223,49 @@ test "an upright panel falls over its pins and hangs without tucks" {
   expect top.all(offset => 1.2 + offset.z < highest)
 }
 
+// A panel with a band of pins across it. `skirt` is how many rows of squares are below the band.
+data Panel { edge: Edge, columns: Columns, skirt: Skirt, diagonals: Diagonals, figures: Figures }
+type Edge = Int where 10 <= it <= 50  // in millimeters
+type Columns = Int where 1 <= it <= 4
+type Skirt = Int where 0 <= it <= 3
+
+// Stands a panel at this angle to the floor. Returns how far below its pins each point of its top
+// edge ends up, as a fraction of the length that stood above them.
+fn Panel.drops(self, degrees: F64) -> List<F64> {
+  // A shorter one would lose over 5% of its length to the arch that any cloth makes at its pins.
+  (fabric, edge) = (@figures.fabric(), F64(@edge) / 1000.0)
+  bending_length = (fabric.bending / (fabric.density * 9.80665)).cbrt()
+  free_rows = max((12.0 * bending_length / edge).ceil().to_int() else panic("it's finite"), 16)
+
+  flat = oblongs(@columns, @skirt + 1 + free_rows, edge, edge, @diagonals)
+  mesh = if degrees == 90.0 {
+    moved(flat, p => vector(p.x, 0.0, p.y))
+  } else {
+    tilted(flat, degrees)
+  }
+
+  (first_pin, last_pin) = (@skirt * (@columns + 1), (@skirt + 2) * (@columns + 1) - 1)
+  shape = settle(pinned(mesh, "{first_pin + 1}-{last_pin + 1}", fabric)).descent.shape
+  List.filled_by(@columns + 1, back => {
+    point = shape.size - 1 - back
+    (mesh.points[last_pin].z - mesh.points[point].z - shape[point].z) / (F64(free_rows) * edge)
+  })
+}
+
+// How many degrees short of upright a panel stands.
+type Lean = Int where 0 <= it <= 20
+
+test "any panel that falls over a band of pins hangs straight, however steeply it stood" (
+  panel: Panel,
+  lean: Lean,
+) {
+  set_time_limit(120s)
+  leaning = panel.drops(53.0)
+  for point, drop in panel.drops(90.0 - F64(lean)) {
+    expect drop > 0.85 and drop.is_near(leaning[point], 0.05)
+  }
+}
+
 // A strip buckles under its own weight once it's taller than 1.99 times its bending length.
 test "a strip that stands exactly upright stays up only if it's short" {
   bending_length = (cotton.bending / (cotton.density * 9.80665)).cbrt()
