@@ -1,5 +1,11 @@
 # Notes
 
+## Open questions
+- Should a short strip that falls over hang as low as one that leaned? The ticket allows 5% of its
+  free length. But real cloth arches higher over upright pins than over leaning ones, by about 0.4 of
+  its bending length. So a strip that's under about 8 bending lengths, or 15 cm in the examples'
+  fabric, misses that with no tuck in it. For now it keeps its arch.
+
 ## Rules that must always hold
 1. The energy never rises from one accepted step to the next.
 2. A mesh with a collapsed or inside-out triangle is refused, and no step makes one, from the flat
@@ -34,6 +40,9 @@
   most, with every point of its hem at least 0.17 m below the table.
 - Ordinary curtains, swags and skirts get to their places, wherever the pattern lies and whichever
   way it faces. Separate pieces may go different ways.
+- A panel or strip that falls over a straight band of pins hangs straight, however steeply it stood.
+  In ordinary fabrics, with edges of 10 to 50 mm, its hem hangs as far below the pins as when it
+  starts out leaning, to within 5% of its free length.
 - Gathered cloth hangs in folds, and doesn't just shrink.
 - Placing pins just where they lie gives the drape that `--pins` gives.
 - In a file of places, a row of empty cells counts as blank, and spaces around a cell are ignored. A
@@ -63,7 +72,8 @@
   that they share. Other overlaps count as collisions, and are ignored.
 - Sizes and figures that would overflow a float from the start are refused.
 - Textures, normals and groups in the mesh are ignored, and aren't copied to the draped shape.
-- A run has stalled after 60 tries in a row that don't lower the energy.
+- A run has stalled after 60 tries in a row that don't lower the energy. Tries that follow a stiffer
+  cloth, as it falls over its pins, don't count.
 - A shape only counts as toppling if it would tip over with more than 1/100 of the force that tips
   an upturned pendulum as long as the whole mesh. So a strip that's 0.2% too tall may be left standing.
 - A run replaces earlier results in its folder, but never its own mesh or file of places. A refused

@@ -22,11 +22,15 @@ pub data Fabric {
   bending: F64,  // N m: the moment for each meter of width, divided by the curvature
 }
 
+// About how far a strip can stick out before its own weight bends it down, in meters.
+pub fn Fabric.bending_length(self) -> F64 { (@bending / (@density * gravity)).cbrt() }
+
 pub type Cloth {
   pub readonly mesh: Mesh,
   pub readonly is_pinned: List<Bool>,
-  pub readonly places: List<Vector>,  // where each point is held, if it's pinned
-  pub readonly weights: List<F64>,    // in newtons, for each point
+  pub readonly places: List<Vector>,   // where each point is held, if it's pinned
+  pub readonly weights: List<F64>,     // in newtons, for each point
+  pub readonly fabrics: List<Fabric>,  // for each triangle
   pub readonly membranes: List<Membrane>,
   pub readonly facets: List<Facet>,
   pub readonly hinges: List<Hinge>,
@@ -150,6 +154,7 @@ fn cut_out(mesh: Mesh, pinning: Pinning, fabrics: [Fabric]) -> Cloth {
     is_pinned: pinning.is_pinned,
     places: pinning.places,
     weights: point_weights(mesh, fabrics),
+    fabrics: copy fabrics,
     membranes,
     facets,
     hinges,

@@ -1,6 +1,6 @@
 // The accepted steps of a run. The solver proposes steps, and only this module can accept one, so
 // these rules hold however the solver behaves.
-import ./cloth { Cloth, Energy }
+import ./cloth { Cloth, Energy, Fabric }
 import ./geometry { Vector }
 import ./inversion
 import ./route { Route }
@@ -40,6 +40,13 @@ pub fn Descent.new(route: Route) -> Descent {
 
   Route { cloth, shape } = route
   Descent { history: [cloth.energy(shape)], shape, cloth }
+}
+
+// Starts another run from this shape, in cloth that's this many times as stiff to bend.
+pub fn Descent.starched(self, starch: F64) -> Descent {
+  fabrics = @cloth.fabrics.map(fabric => Fabric { ..fabric, bending: fabric.bending * starch })
+  cloth = @cloth.remade(fabrics)
+  Descent { history: [cloth.energy(@shape)], shape: @shape, cloth }
 }
 
 pub fn Descent.energy(self) -> F64 { @history[@history.size - 1].total }

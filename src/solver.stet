@@ -7,8 +7,9 @@ import math
 import ./cloth { Cloth }
 import ./descent { Descent }
 import ./dissection { Front }
-import ./geometry { Vector }
+import ./geometry { Shape, Vector }
 import ./stability { Stability }
+import ./standing
 
 // `tolerance` is the net force that may be left on a free point, as a fraction of its weight.
 pub data Limits { tolerance: F64, max_steps: Size }
@@ -92,6 +93,79 @@ fn Search.topple(edit self, edit descent: Descent, motion: [Vector], forces: [Ve
   _ = @step_along(edit descent, motion.map(part => part * reach), max_halvings: 30)
 }
 
+// Tests for toppling if the cloth is balanced, and otherwise only now and then.
+fn Search.footing(
+  self,
+  descent: Descent,
+  fronts: [Front],
+  is_balanced: Bool,
+  round: Size,
+) -> Stability {
+  if not is_balanced and round % rounds_between_topples != 0 { return :unknown }
+  stability.assess(descent, fronts, @least_damping())
+}
+
+// Takes at most one step, and returns whether it lowered the energy.
+fn Search.go_down(
+  edit self,
+  edit descent: Descent,
+  fronts: [Front],
+  forces: [Vector],
+  footing: Stability,
+) -> Bool {
+  energy_before = descent.energy()
+  @blocked_by = none
+  if footing is :topples(motion) {
+    @topple(edit descent, motion, forces)
+  } else {
+    @take_newton_step(edit descent, fronts, forces)
+  }
+
+  descent.energy() < energy_before
+}
+
+// A guide only shows the way, so it needn't come quite to rest.
+const guide_tolerance = 0.1
+
+fn step_between(from: Shape, to: Shape) -> List<Vector> {
+  List.filled_by(from.size, point => to[point] - from[point])
+}
+
+// Lets a guide settle, and moves the real cloth to each of its shapes that would be a step down.
+fn Search.follow(
+  edit self,
+  take guide: Descent,
+  edit descent: Descent,
+  fronts: [Front],
+  max_steps: Size,
+) {
+  var rounds = 0, idle_rounds = 0
+  while idle_rounds < patience and descent.steps() < max_steps {
+    rounds += 1
+    forces = guide.cloth.forces(guide.shape)
+    is_balanced = guide.cloth.is_balanced(forces, guide_tolerance)
+    footing = @footing(guide, fronts, is_balanced, rounds)
+    if is_balanced and footing is :stable { return }
+
+    has_followed = @go_down(edit guide, fronts, forces, footing)
+      and descent.try_step(step_between(descent.shape, guide.shape)) is :accepted
+    idle_rounds = if has_followed { 0 } else { idle_rounds + 1 }
+  }
+}
+
+// Tall, limp cloth would buckle in many places at once and fall in a heap, whose tucks can't slide
+// out through a mesh. So it follows a guide that's starched until it can stand, and then softened
+// by stages. At first that's only limp enough to bow over in one arch, which then tightens.
+fn ease_down(edit descent: Descent, fronts: [Front], max_steps: Size) {
+  var search = Search(descent.cloth), starch = standing.starch_needed(descent.cloth, descent.shape)
+  while starch > 4.0 {
+    // Figures at the very end of a float's range have to do without.
+    guide = descent.starched(starch) catch _ { return }
+    search.follow(guide, edit descent, fronts, max_steps)
+    starch /= 4.0
+  }
+}
+
 // The same input always gives the same drape, so this may not read the clock, a fresh random number
 // or the count of cores.
 pub fn solve(take start: Descent, limits: Limits) -> Drape uses nothing {
@@ -106,18 +180,14 @@ pub fn solve(take start: Descent, limits: Limits) -> Drape uses nothing {
   cloth = start.cloth
   fronts = dissection.plan(cloth.stiffness(start.shape), cloth.mesh.points, cloth.free_points())
   var search = Search(cloth), descent = start, rounds = 0, idle_rounds = 0
+  ease_down(edit descent, fronts, limits.max_steps)
   tolerance = limits.tolerance
   loop {
     rounds += 1
     forces = descent.cloth.forces(descent.shape)
     is_balanced =
       descent.cloth.is_balanced(forces, tolerance) and descent.cloth.pins_carry_weight(forces)
-    footing = if is_balanced or rounds % rounds_between_topples == 0 {
-      stability.assess(descent, fronts, search.least_damping())
-    } else {
-      Stability.unknown
-    }
-
+    footing = search.footing(descent, fronts, is_balanced, rounds)
     if is_balanced and footing is :stable { return Drape { descent, tolerance, ending: :settled } }
     if idle_rounds >= patience {
       return Drape { descent, tolerance, ending: :stalled(search.blocked_by) }
@@ -127,14 +197,7 @@ pub fn solve(take start: Descent, limits: Limits) -> Drape uses nothing {
       return Drape { descent, tolerance, ending: :out_of_steps }
     }
 
-    energy_before = descent.energy()
-    search.blocked_by = none
-    if footing is :topples(motion) {
-      search.topple(edit descent, motion, forces)
-    } else {
-      search.take_newton_step(edit descent, fronts, forces)
-    }
-
-    idle_rounds = if descent.energy() < energy_before { 0 } else { idle_rounds + 1 }
+    has_fallen = search.go_down(edit descent, fronts, forces, footing)
+    idle_rounds = if has_fallen { 0 } else { idle_rounds + 1 }
   }
 }
