@@ -342,6 +342,39 @@ test "a skirt hangs from a waist, with its top corners at one place" with scenar
   })
 }
 
+// Returns the greatest stretch that a summary gives, in percent.
+fn stretch_in(summary: Str) -> F64 {
+  figure = summary.cut_text("greatest stretch: ").1 else panic("there's no such line")
+  figure.cut('%').0.to_float() else panic("{figure}")
+}
+
+// It lies on the floor, and is held on a wall by its top corners and across its middle.
+test "a panel whose places fit its pattern hangs flat" with scenarios {
+  set_time_limit(120s)
+  (error, most_stretch, most_pull) = each((0.0, 0.445, 0.305), (0.001, 2.0, 1.0))
+  middle = List.filled_by(7, at => "{157 + 2 * at},{F64(at) / 10.0},0,{1.4 + error}")
+  with_mesh(obj.format(swatches.grid(12, 24, 0.05)), () => {
+    write_places("1,{error},0,2\n13,{0.6 - error},0,2\n" + middle.join("\n"))
+    run = run_command(with_places)
+    expect run.exit_code == 0 and stretch_in(run.stdout) < most_stretch
+    expect table_of(:pulls).all(row => row[4] < most_pull)
+    if error == 0.0 {
+      expect saved_shape().points.all(point => point.y.abs() < 0.01)
+    }
+  })
+}
+
+test "a panel that's held flat by one hook above a row of pins isn't snarled" with scenarios {
+  set_time_limit(120s)
+  row = List.filled_by(9, at => "{82 + at},{F64(at) * 0.05},0,{2.0 - 9.0 * 0.05}")
+  with_mesh(obj.format(swatches.grid(8, 20, 0.05)), () => {
+    write_places("5,0.2,0,2\n" + row.join("\n"))
+    run = run_command(with_places)
+    expect run.exit_code == 0 and stretch_in(run.stdout) < 1.0
+    expect table_of(:pulls).all(pull => pull[4] < 1.0)
+  })
+}
+
 test "places that are too far apart stretch the cloth, and the summary says so" with scenarios {
   with_mesh("v 0 0 0.7\nv 0.2 0 0.7\nv 0 0.1 0.7\nf 1 2 3\n", () => {
     write_places("1,0,0,0.1\n2,0.21,0,0.1\n3,0,0.1,0.1\n")
