@@ -88,6 +88,36 @@ fn settled(sheet: Mesh, seed: Int, place_of: fn(Vector) -> Vector?) -> Mesh {
   positions(cloth.mesh, drape.descent.shape)
 }
 
+// A point of a sheet that's 5 by 9 points.
+type Spot = Int where 0 <= it < 45
+
+// In millimeters. The places of finer triangles could be inverted by an error of one.
+type Cell = Int where 20 <= it <= 50
+
+test "any sheet whose places fit its pattern is still flat when they're reached" (
+  layout: Layout,
+  cell: Cell,
+  spots: List<Spot>,
+  seed: u16,
+) {
+  sheet = rectangle(4, 8, F64(cell) / 1000.0, layout)
+  (goal, error) = (moved(sheet, p => tossed(p, Int(seed) + 1)), each(0.0, 0.001))
+  var hooks: List<Vector?> = List.filled(sheet.points.size, none)
+  for point, nudge in noise(sheet.points.size, seed, 1.0) {
+    // Three of its corners ensure that the pins aren't in line.
+    if point is 0 | 4 | 44 or spots.has(point) {
+      hooks[point] = goal.points[point] + nudge * (error / nudge.length())
+    }
+  }
+
+  cloth = placed_from(moved(sheet, p => tossed(p, seed)), hooks)
+  hung = positions(cloth.mesh, hang(cloth).shape)
+  if error == 0.0 { expect_near(hung, goal) }
+  for triangle in 0..sheet.triangles.size {
+    expect hung.area_vector(triangle).dot(goal.area_vector(triangle)) > 0.0
+  }
+}
+
 // Whether a point is a whole number of these spacings along an edge, give or take the 5 mm that
 // it may have strayed in an uneven mesh.
 fn is_every(spacing: F64, distance: F64) -> Bool {
