@@ -27,6 +27,8 @@
 11. Cloth is as stiff to bend as I said, whichever way a regular mesh runs. With about 20 triangles
     or more along the overhang, the cantilever test gives 40° to 46° on nearly equilateral triangles,
     halved squares, and halved oblongs up to five to one.
+12. Cloth whose places fit its flat pattern, each to within a millimeter, is hung without a snarl,
+    wherever the pattern lies.
 
 ## Other rules
 - Two pins, or one straight row of them, are too few, even if the row is level.
@@ -44,6 +46,8 @@
   In ordinary fabrics, with edges of 10 to 50 mm, its hem hangs as far below the pins as when it
   starts out leaning, to within 5% of its free length.
 - Gathered cloth hangs in folds, and doesn't just shrink.
+- Places count as fitting the pattern if it can be moved as a board to within 2 mm of them, as a root
+  mean square. The cloth is then still flat at step 0.
 - Placing pins just where they lie gives the drape that `--pins` gives.
 - In a file of places, a row of empty cells counts as blank, and spaces around a cell are ignored. A
   point that's listed twice is refused even if both rows agree.

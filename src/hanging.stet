@@ -31,13 +31,15 @@ fn carry(edit route: Route, moving: [Part]) {
   }
 }
 
-// A pin that's about to be towed. `gap` leads from there to its place, and `grain` is its part's.
-data Errand { pin: Size, gap: Vector, grain: F64 }
+// A pin that's about to be towed. `gap` leads from there to its place, `grain` is its part's, and
+// `shake` is the size of its tow's tremor.
+data Errand { pin: Size, gap: Vector, grain: F64, shake: F64 }
 
 fn errands_in(route: Route, moving: [Part], batch: Size) -> List<Errand> {
   moving.filter(part => batch < part.batches.size).flat_map(part => {
+    shake = if part.is_flat { 0.0 } else { 0.01 * part.grain }
     part.batches[batch].map(pin => {
-      Errand { pin, gap: route.cloth.travel(pin) - route.shape[pin], grain: part.grain }
+      Errand { pin, gap: route.cloth.travel(pin) - route.shape[pin], grain: part.grain, shake }
     })
   })
 }
@@ -56,9 +58,9 @@ fn draw_in(edit route: Route, moving: [Part], grip: F64) {
     earlier = tows.size
     for left in reverse 0..legs {
       tows.truncate(earlier)
-      for Errand { pin, gap, grain } in errands {
+      for Errand { pin, gap, shake, .. } in errands {
         // Without a tremor, a flat sheet would have no reason to buckle. Its seed is fixed.
-        tremor = vector(rng.normal(), rng.normal(), rng.normal()) * (0.01 * grain)
+        tremor = vector(rng.normal(), rng.normal(), rng.normal()) * shake
         goal = route.cloth.travel(pin) - gap * (F64(left) / F64(legs)) + tremor
         tows.push(Tow { pin, goal, stiffness: grip })
       }

@@ -11,10 +11,15 @@ pub data Part {
   batches: List<List<Size>>,  // its pins, in the order that they're put up
   size: F64,                  // in meters
   grain: F64,                 // about the size of a triangle, in meters
+  is_flat: Bool,              // whether its places fit its pattern, so that it needn't be bent
 }
 
 // A finer mesh is given the grain of one with this many triangles, so that it goes the same way.
 const most_grains = 500
+
+// Places fit the pattern if their misfit is at most this many meters. It's enough for an error of a
+// millimeter in every coordinate.
+const leeway = 0.002
 
 fn middle(positions: [Vector], points: [Size]) -> Vector {
   first = positions[points[0]]
@@ -55,13 +60,19 @@ fn Part.new(
   area = triangles.sum(triangle => cloth.facets[triangle].flat_area)
   grain = (area / F64(min(triangles.size, most_grains))).sqrt()
   pins = points.filter(point => cloth.is_pinned[point])
-  Part {
-    batches: in_batches(cloth.mesh.points, pins, max_batches, grain),
-    size: cloth.mesh.extent(points),
-    grain,
-    points,
-    triangles,
-  }
+  size = cloth.mesh.extent(points)
+
+  // If its pins went up a few at a time, cloth that had fallen over would have to be dragged back.
+  flat = Part { batches: [pins], size, grain, is_flat: true, points, triangles }
+  if flat.misfit(cloth) <= leeway { return flat }
+  Part { ..flat, batches: in_batches(cloth.mesh.points, pins, max_batches, grain), is_flat: false }
+}
+
+// Returns how far the best motion leaves the first batch from its places, as a root mean square.
+fn Part.misfit(self, cloth: Cloth) -> F64 {
+  motion = @best_motion(cloth)
+  gaps = @batches[0].map(pin => cloth.travel(pin) - motion.offset(cloth.mesh.points[pin], 1.0))
+  (gaps.sum(gap => gap.length_squared()) / F64(gaps.size)).sqrt()
 }
 
 // Leaves out any part whose pins already lie at their places.
@@ -87,13 +98,15 @@ pub fn Part.best_motion(self, cloth: Cloth) -> Motion {
   (pivot, goal) = (middle(flat, @batches[0]), middle(cloth.places, @batches[0]))
 
   // Pins along a straight edge leave the part free to turn, so a slight tug makes it hang down.
-  // It's enough to outweigh coordinates that were rounded to six decimals.
+  // It's enough to outweigh coordinates that were rounded to six decimals, and no more, so it's
+  // slighter still if the places can't be far from where those would put them.
   tug = outer(vector(0.0, 0.0, -1e-5), middle(flat, @points) - pivot)
   var pairs = diagonal(0.0)
   for order, batch in @batches {
     for pin in batch {
       arm = cloth.places[pin] - goal
-      pairs += (outer(arm, flat[pin] - pivot) + tug * arm.length()) * 0.01.powi(order)
+      reach = if @is_flat { min(arm.length(), leeway) } else { arm.length() }
+      pairs += (outer(arm, flat[pin] - pivot) + tug * reach) * 0.01.powi(order)
     }
   }
 

@@ -14,8 +14,14 @@ import ./route { Route }
 // A spring of no length, which pulls a pin toward an offset from the pattern.
 pub data Tow { pin: Size, goal: Vector, stiffness: F64 }
 
-// `damping` is as in solver.stet, but in units of each part's size.
-pub type StandIn { sheet: Cloth, parts: [Part], fronts: List<Front>, damping: F64 }
+pub type StandIn {
+  sheet: Cloth,
+  parts: [Part],
+  // the points of flat parts, which are held up until the solver lets them down
+  floating: List<Size>,
+  fronts: List<Front>,
+  damping: F64,  // as in solver.stet, but in units of each part's size
+}
 
 // It's about a grain thick, and its own weight would stretch it by 1%. So it does the same at any
 // scale, and is just heavy enough to sag the right way.
@@ -35,11 +41,13 @@ pub fn StandIn.new(cloth: Cloth, parts: [Part]) -> StandIn {
   sheet = cloth.remade(fabrics)
   points = parts.flat_map(part => part.points)
   fronts = dissection.plan(sheet.stiffness(sheet.flat_shape()), sheet.mesh.points, points)
-  StandIn { sheet, parts, fronts, damping: 10.0 }
+  floating = parts.filter(part => part.is_flat).flat_map(part => part.points)
+  StandIn { sheet, parts, floating, fronts, damping: 10.0 }
 }
 
 fn StandIn.energy(self, shape: Shape, tows: [Tow]) -> F64 {
   @sheet.energy(shape).total
+    - math.sum_of(@floating, point => @sheet.weights[point] * shape[point].z)
     + math.sum_of(tows, tow => 0.5 * tow.stiffness * (tow.goal - shape[tow.pin]).length_squared())
 }
 
@@ -52,6 +60,7 @@ fn StandIn.newton_step(self, shape: Shape, tows: [Tow]) -> List<Vector>? {
     }
   }
 
+  for point in @floating { forces[point].z += @sheet.weights[point] }
   for Tow { pin, goal, stiffness } in tows {
     matrix.add(pin, pin, diagonal(stiffness))
     forces[pin] += (goal - shape[pin]) * stiffness
