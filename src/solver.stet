@@ -153,11 +153,16 @@ fn Search.follow(
   }
 }
 
+// Cloth that stands under five bending lengths high has no room for a tuck. The folds of gathered
+// cloth often rise nearly that far above its pins, and a guide would only slow it down.
+const least_starch = 125.0
+
 // Tall, limp cloth would buckle in many places at once and fall in a heap, whose tucks can't slide
 // out through a mesh. So it follows a guide that's starched until it can stand, and then softened
 // by stages. At first that's only limp enough to bow over in one arch, which then tightens.
 fn ease_down(edit descent: Descent, fronts: [Front], max_steps: Size) {
   var search = Search(descent.cloth), starch = standing.starch_needed(descent.cloth, descent.shape)
+  if starch < least_starch { return }
   while starch > 4.0 {
     // Figures at the very end of a float's range have to do without.
     guide = descent.starched(starch) catch _ { return }
