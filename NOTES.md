@@ -47,7 +47,8 @@
   starts out leaning, to within 5% of its free length.
 - Gathered cloth hangs in folds, and doesn't just shrink.
 - Places count as fitting the pattern if it can be moved as a board to within 2 mm of them, as a root
-  mean square. The cloth is then still flat at step 0.
+  mean square, or within about a third of an edge if that's more. The cloth is then still flat at
+  step 0, apart from what the difference bends it.
 - Placing pins just where they lie gives the drape that `--pins` gives.
 - In a file of places, a row of empty cells counts as blank, and spaces around a cell are ignored. A
   point that's listed twice is refused even if both rows agree.

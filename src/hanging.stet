@@ -37,7 +37,7 @@ data Errand { pin: Size, gap: Vector, grain: F64, shake: F64 }
 
 fn errands_in(route: Route, moving: [Part], batch: Size) -> List<Errand> {
   moving.filter(part => batch < part.batches.size).flat_map(part => {
-    shake = if part.is_flat { 0.0 } else { 0.01 * part.grain }
+    shake = if part.is_flat() { 0.0 } else { 0.01 * part.grain }
     part.batches[batch].map(pin => {
       Errand { pin, gap: route.cloth.travel(pin) - route.shape[pin], grain: part.grain, shake }
     })

@@ -42,6 +42,12 @@ test "a sheet can be turned right over, or end for end" {
   expect_near(hung, moved(grid(3, 3), p => p.times(signs)))
 }
 
+test "a sheet stands upright on a narrow band of pins, however long it is" {
+  sheet = moved(grid(2, 2), p => vector(p.x, if p.y > 0.15 { 5.0 } else { p.y * 0.01 }, 0.0))
+  hung = carried(placed(sheet, p => if p.y < 1.0 { vector(p.x, 0.0, p.y) } else { none }))
+  expect_near(hung, moved(sheet, p => vector(p.x, 0.0, p.y)))
+}
+
 fn part_ways(point: Vector, seed: Int) -> Vector { tossed(point, seed + Int(point.x > 1.0)) }
 
 test "separate pieces go different ways" (seed: u16) {

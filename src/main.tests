@@ -366,9 +366,10 @@ test "a panel whose places fit its pattern hangs flat" with scenarios {
 
 test "a panel that's held flat by one hook above a row of pins isn't snarled" with scenarios {
   set_time_limit(120s)
-  row = List.filled_by(9, at => "{82 + at},{F64(at) * 0.05},0,{2.0 - 9.0 * 0.05}")
+  spacing = each(0.05, 0.049)  // The second leaves it 2% slack.
+  row = List.filled_by(9, at => "{82 + at},{F64(at) * spacing},0,{2.0 - 9.0 * spacing}")
   with_mesh(obj.format(swatches.grid(8, 20, 0.05)), () => {
-    write_places("5,0.2,0,2\n" + row.join("\n"))
+    write_places("5,{4.0 * spacing},0,2\n" + row.join("\n"))
     run = run_command(with_places)
     expect run.exit_code == 0 and stretch_in(run.stdout) < 1.0
     expect table_of(:pulls).all(pull => pull[4] < 1.0)

@@ -2,7 +2,7 @@
 // separate ways, so they're in one part.
 import graph
 import ./cloth { Cloth }
-import ./geometry { Vector, diagonal, outer, vector }
+import ./geometry { Block, Vector, diagonal, outer, vector }
 import ./rigid { Motion }
 
 pub data Part {
@@ -11,15 +11,11 @@ pub data Part {
   batches: List<List<Size>>,  // its pins, in the order that they're put up
   size: F64,                  // in meters
   grain: F64,                 // about the size of a triangle, in meters
-  is_flat: Bool,              // whether its places fit its pattern, so that it needn't be bent
+  misfit: F64,                // how far its places are from fitting its pattern, in meters
 }
 
 // A finer mesh is given the grain of one with this many triangles, so that it goes the same way.
 const most_grains = 500
-
-// Places fit the pattern if their misfit is at most this many meters. It's enough for an error of a
-// millimeter in every coordinate.
-const leeway = 0.002
 
 fn middle(positions: [Vector], points: [Size]) -> Vector {
   first = positions[points[0]]
@@ -60,20 +56,26 @@ fn Part.new(
   area = triangles.sum(triangle => cloth.facets[triangle].flat_area)
   grain = (area / F64(min(triangles.size, most_grains))).sqrt()
   pins = points.filter(point => cloth.is_pinned[point])
-  size = cloth.mesh.extent(points)
+  var part = Part {
+    batches: [pins],
+    size: cloth.mesh.extent(points),
+    grain,
+    misfit: misfit(cloth, pins),
+    points,
+    triangles,
+  }
 
-  // If its pins went up a few at a time, cloth that had fallen over would have to be dragged back.
-  flat = Part { batches: [pins], size, grain, is_flat: true, points, triangles }
-  if flat.misfit(cloth) <= leeway { return flat }
-  Part { ..flat, batches: in_batches(cloth.mesh.points, pins, max_batches, grain), is_flat: false }
+  // A flat part's pins go up all at once, or cloth that had fallen over would be dragged back.
+  if not part.is_flat() {
+    part.batches = in_batches(cloth.mesh.points, pins, max_batches, grain)
+  }
+
+  part
 }
 
-// Returns how far the best motion leaves the first batch from its places, as a root mean square.
-fn Part.misfit(self, cloth: Cloth) -> F64 {
-  motion = @best_motion(cloth)
-  gaps = @batches[0].map(pin => cloth.travel(pin) - motion.offset(cloth.mesh.points[pin], 1.0))
-  (gaps.sum(gap => gap.length_squared()) / F64(gaps.size)).sqrt()
-}
+// Whether its places fit its pattern, so that it hardly has to be bent. However fine the mesh, this
+// allows an error of a millimeter in every coordinate.
+pub fn Part.is_flat(self) -> Bool { @misfit <= max(0.5 * @grain, 0.002) }
 
 // Leaves out any part whose pins already lie at their places.
 pub fn to_move(cloth: Cloth, max_batches: Size) -> List<Part> {
@@ -92,23 +94,34 @@ pub fn to_move(cloth: Cloth, max_batches: Size) -> List<Part> {
 }
 
 // Returns the motion that brings the first batch of pins closest to their places. Later batches
-// only count for enough to settle what that leaves open.
-pub fn Part.best_motion(self, cloth: Cloth) -> Motion {
+// only count for enough to settle what that leaves open. `bias` adds to each pin's say in the turn,
+// given where its place is from the middle of the first batch.
+fn closest_motion(cloth: Cloth, batches: [List<Size>], bias: fn(Vector) -> Block) -> Motion {
   flat = cloth.mesh.points
-  (pivot, goal) = (middle(flat, @batches[0]), middle(cloth.places, @batches[0]))
-
-  // Pins along a straight edge leave the part free to turn, so a slight tug makes it hang down.
-  // It's enough to outweigh coordinates that were rounded to six decimals, and no more, so it's
-  // slighter still if the places can't be far from where those would put them.
-  tug = outer(vector(0.0, 0.0, -1e-5), middle(flat, @points) - pivot)
+  (pivot, goal) = (middle(flat, batches[0]), middle(cloth.places, batches[0]))
   var pairs = diagonal(0.0)
-  for order, batch in @batches {
+  for order, batch in batches {
     for pin in batch {
       arm = cloth.places[pin] - goal
-      reach = if @is_flat { min(arm.length(), leeway) } else { arm.length() }
-      pairs += (outer(arm, flat[pin] - pivot) + tug * reach) * 0.01.powi(order)
+      pairs += (outer(arm, flat[pin] - pivot) + bias(arm)) * 0.01.powi(order)
     }
   }
 
   Motion { pivot, turn: rigid.best_turn(pairs), shift: goal - pivot }
+}
+
+// Returns how near to their places pins can be brought without bending, as a root mean square.
+fn misfit(cloth: Cloth, pins: [Size]) -> F64 {
+  motion = closest_motion(cloth, [copy pins], _ => diagonal(0.0))
+  gaps = pins.map(pin => cloth.travel(pin) - motion.offset(cloth.mesh.points[pin], 1.0))
+  (gaps.sum(gap => gap.length_squared()) / F64(pins.size)).sqrt()
+}
+
+// Pins along a straight edge leave the part free to turn, so a slight tug makes it hang down. It's
+// enough to outweigh coordinates that were rounded to six decimals. Those have less say the better
+// the places fit, and so does the tug, which mustn't overturn a narrow band of pins.
+pub fn Part.best_motion(self, cloth: Cloth) -> Motion {
+  flat = cloth.mesh.points
+  tug = outer(vector(0.0, 0.0, -1e-5), middle(flat, @points) - middle(flat, @batches[0]))
+  closest_motion(cloth, @batches, arm => tug * if @is_flat() { @misfit } else { arm.length() })
 }

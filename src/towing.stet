@@ -41,7 +41,7 @@ pub fn StandIn.new(cloth: Cloth, parts: [Part]) -> StandIn {
   sheet = cloth.remade(fabrics)
   points = parts.flat_map(part => part.points)
   fronts = dissection.plan(sheet.stiffness(sheet.flat_shape()), sheet.mesh.points, points)
-  floating = parts.filter(part => part.is_flat).flat_map(part => part.points)
+  floating = parts.filter(part => part.is_flat()).flat_map(part => part.points)
   StandIn { sheet, parts, floating, fronts, damping: 10.0 }
 }
 
