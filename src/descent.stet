@@ -44,6 +44,11 @@ pub fn Descent.new(route: Route) -> Descent {
 
 // Starts another run from this shape, in cloth that's this many times as stiff to bend.
 pub fn Descent.starched(self, starch: F64) -> Descent {
+  // So this is no way around the checked steps.
+  claim if succeeds {
+    identical(result.shape, @shape) and identical(result.cloth.mesh, @cloth.mesh)
+  }
+
   fabrics = @cloth.fabrics.map(fabric => Fabric { ..fabric, bending: fabric.bending * starch })
   cloth = @cloth.remade(fabrics)
   Descent { history: [cloth.energy(@shape)], shape: @shape, cloth }
