@@ -3,7 +3,6 @@
 //
 // The fold is 2 tan(angle / 2). That's close to the angle while it's small, but grows without limit
 // as the triangles close up, which keeps one from being pressed through the other.
-import arrays
 import ./geometry { Block, Shape, Vector, outer }
 import ./sparse { Matrix }
 
@@ -109,7 +108,9 @@ fn fold_slope(fold: F64) -> F64 { 1.0 + 0.25 * fold * fold }
 pub fn Hinge.bend_gradients(self, shape: Shape) -> [Vector; 4] {
   pose = @pose(shape)
   slope = fold_slope(pose.fold())
-  arrays.map([0, 1, 2, 3], k => pose.angle_gradient(k) * slope)
+  var gradients = [Vector.zero(); 4]
+  for k in 0..4 { gradients[k] = pose.angle_gradient(k) * slope }
+  gradients
 }
 
 // Adds the second derivative of the bend, times the moment that resists it.

@@ -17,8 +17,7 @@ pub data Tow { pin: Size, goal: Vector, stiffness: F64 }
 pub type StandIn {
   sheet: Cloth,
   parts: [Part],
-  // the points of flat parts, which are held up until the solver lets them down
-  floating: List<Size>,
+  floating: List<Size>,  // the points of flat parts, which mustn't fall over yet
   fronts: List<Front>,
   damping: F64,  // as in solver.stet, but in units of each part's size
 }
