@@ -2,9 +2,9 @@
 
 ## Open questions
 - Should a short strip that falls over hang as low as one that leaned? The ticket allows 5% of its
-  free length. But real cloth arches higher over upright pins than over leaning ones, by about 0.4 of
-  its bending length. So a strip that's under about 8 bending lengths, or 15 cm in the examples'
-  fabric, misses that with no tuck in it. For now it keeps its arch.
+  free length. But real cloth arches higher over upright pins than over leaning ones. So a strip
+  that's under about 8 bending lengths, or 15 cm in the examples' fabric, can miss that with no tuck
+  in it. For now it keeps its arch.
 - Is rule 11's range of droops meant for every fabric? It holds for the ticket's. One that's ten times
   as stiff to stretch droops 37° on the bias with 20 triangles, since the jagged band of pins stiffens
   the first of them, and needs about 40. For now README.md says so.
