@@ -50,6 +50,30 @@ test "saves the shape, the pulls and the history of a run that settles" with sce
   })
 }
 
+test "reads a modeling program's export, and saves just its points and triangles" with scenarios {
+  exported = "# exported\r\nmtllib cloth.mtl\r\no panel\r\n"
+    + "v 0 0 0 1 0 0\r\nv 0.3 0 0 1 0 0\r\nv 0 0.2 0 1 0 0\r\nv 0.3 0.2 0 1 0 0\r\n"
+    + "vt 0 0\r\nvn 0 0 1\r\nusemtl red\r\ns off\r\nf 1/1/1 2/1/1 3/1/1\r\nf -3//1 -1//1 -2//1\r\n"
+
+  with_mesh(exported, () => {
+    expect run_command(usual.replace("1-3", "1-4").replace("150", "200")) == CommandResult {
+      exit_code: 0,
+      stdout: """
+        settled after 0 steps: the forces balance
+        energy: 0 J
+        weight of the cloth: 0.1177 N
+        downward pull on the pins: 0.1177 N
+        largest net force on a free point: 0 of its weight (tolerance 0.0001)
+
+        """,
+    }
+
+    expect saved(:shape)
+      == "# settled after 0 steps: the forces balance\n"
+        + "v 0 0 0\nv 0.3 0 0\nv 0 0.2 0\nv 0.3 0.2 0\nf 1 2 3\nf 2 4 3\n"
+  })
+}
+
 // Level bands of 0.5 by 0.2 m, named for the way that their edges run.
 const band_across: [u8] = embed "samples/band_across.obj"
 const band_along: [u8] = embed "samples/band_along.obj"
@@ -180,6 +204,16 @@ test "refuses an inverted triangle" with scenarios {
   })
 }
 
+test "names the triangle that's inside out, even if it comes first" with scenarios {
+  points = "v 0 0 0\nv 0.1 0 0\nv 0 0.1 0\nv 0.1 0.1 0\nv 0.2 0 0\n"
+  with_mesh(points + "f 1 3 2\nf 2 4 3\nf 2 5 4\n", () => {
+    expect_refusal(
+      usual,
+      "triangle 1 is inverted: it faces the opposite way to the rest of its piece",
+    )
+  })
+}
+
 test "identifies each piece that has too few pins" with scenarios {
   with_mesh(square + "v 1 0 0\nv 2 0 0\nv 1 1 0\nf 5 6 7\n", () => {
     expect_refusal(usual.replace("1-3", "1"), """
@@ -276,6 +310,17 @@ test "doesn't replace the mesh, or hide that it couldn't save" with scenarios {
 
     run = run_command("in.obj --pins 1-3 {cotton} --out {name}")
     expect run.exit_code == 3 and run.stdout == "" and run.stderr.contains("can't save")
+    expect read_file(name) == square
+  })
+}
+
+test "doesn't replace a mesh that's in another folder with the results" with scenarios {
+  scenarios.run(main, autostart: false, files: [("result/drape.obj", square)], () => {
+    expect_refusal(
+      "result/drape.obj --pins 1-3 {cotton} --out result",
+      "the results would replace the mesh",
+    )
+    expect read_file("result/drape.obj") == square
   })
 }
 
@@ -393,6 +438,46 @@ test "places that are too far apart stretch the cloth, and the summary says so" 
     expect (saved(:shape) else "").contains("\nv 0 0 0.1\nv 0.21 0 0.1\nv 0 0.1 0.1\n")
     pulls = table_of(:pulls)
     expect (pulls[0][1] + pulls[2][1]).is_near(5.0, 1e-9)
+  })
+}
+
+test "reads untidy places, and goes by the last of two tolerances" with scenarios {
+  with_mesh("v 0 0 0\nv 0.2 0 0\nv 0 0.1 0\nf 1 2 3\n", () => {
+    write_file("places.csv", "point, x, y, z\n\n3, 0.9, 0, 2\n,,,\n1, 1, 0, 2\n2, 1, 0.2, 2\n")
+    expect run_command("{with_places} --tolerance 0.5 --tolerance 0.01") == CommandResult {
+      exit_code: 0,
+      stdout: """
+        settled after 0 steps: the forces balance
+        energy: 0.02942 J
+        weight of the cloth: 0.01471 N
+        downward pull on the pins: 0.01471 N
+        largest net force on a free point: 0 of its weight (tolerance 0.01)
+        greatest stretch: none
+
+        """,
+    }
+
+    expect (saved(:shape) else "").contains("\nv 1 0 2\nv 1 0.2 2\nv 0.9 0 2\n")
+  })
+}
+
+test "two triangles that are held at a right angle have the energy of that fold" with scenarios {
+  with_mesh("v 0 0 0\nv 0.2 0 0\nv 0.1 0.1 0\nv 0.1 -0.1 0\nf 1 2 3\nf 2 1 4\n", () => {
+    write_places("4,0.1,0,-0.1\n")
+    expect run_command("{with_places} --pins 1-3 --bending 100") == CommandResult {
+      exit_code: 0,
+      stdout: """
+        settled after 0 steps: the forces balance
+        energy: -0.0002903 J
+        weight of the cloth: 0.02942 N
+        downward pull on the pins: 0.02942 N
+        largest net force on a free point: 0 of its weight (tolerance 0.0001)
+        greatest stretch: none
+
+        """,
+    }
+
+    expect table_of(:history)[0][4].is_near(0.0002, 1e-15)
   })
 }
 
