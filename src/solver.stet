@@ -1,10 +1,7 @@
 // Lowers the cloth's energy until its forces balance, by Newton's method.
-//
-// Far from the answer, Newton's step is too bold, or isn't downhill at all. So each point is also
-// tied to where it is by a spring of `damping` times its weight, which lets a loose point fall
-// 1 / damping meters in a step. The damping rises when steps fail, and fades while they succeed.
 import math
 import ./cloth { Cloth }
+import ./damping { Damping }
 import ./descent { Descent }
 import ./dissection { Front }
 import ./geometry { Shape, Vector }
@@ -45,52 +42,41 @@ const patience = 60
 const rounds_between_topples = 100
 
 // What the search carries from one round to the next. `size` is the cloth's, in meters.
-type Search { size: F64, damping: F64, blocked_by: Size? = none }
-
-// The first step may drop a point by a tenth of the cloth's size.
-fn Search.new(cloth: Cloth) -> Search {
-  size = cloth.mesh.extent(List.filled_by(cloth.mesh.points.size, point => Size(point)))
-  Search { size, damping: 10.0 / size }
-}
+type Search { size: F64, damping: Damping, blocked_by: Size? = none }
 
 // A hundredth of what gravity gives a pendulum of the cloth's size, which is too little to matter.
-fn Search.least_damping(self) -> F64 { 0.01 / @size }
+const least_damping = 0.01
 
-// Halves a step until it's accepted, and returns the fraction of it that was.
-fn Search.step_along(edit self, edit descent: Descent, step: [Vector], max_halvings: Size) -> F64? {
-  var fraction = 1.0
-  for _ in 0..=max_halvings {
-    match descent.try_step(step.map(motion => motion * fraction)) {
-      :accepted => return fraction
-      :inverts(triangle) => @blocked_by = triangle
-      :energy_rises => {}
-    }
+fn Search.new(cloth: Cloth) -> Search {
+  size = cloth.mesh.extent(List.filled_by(cloth.mesh.points.size, point => Size(point)))
+  Search { size, damping: Damping(size, least_damping) }
+}
 
-    fraction /= 2.0
-  }
-
-  none
+// Returns whether this fraction of a step was accepted.
+fn Search.try_step(edit self, edit descent: Descent, step: [Vector], fraction: F64) -> Bool {
+  verdict = descent.try_step(step.map(motion => motion * fraction))
+  if verdict is :inverts(triangle) { @blocked_by = triangle }
+  verdict is :accepted
 }
 
 // Takes at most one step, and adjusts the damping by how that went.
 fn Search.take_newton_step(edit self, edit descent: Descent, fronts: [Front], forces: [Vector]) {
-  factor = stability.factor_damped(descent, fronts, @damping) else {
-    @damping *= 4.0
+  factor = stability.factor_damped(descent, fronts, @damping.strength) else {
+    @damping.note_buckling()
     return
   }
 
-  @damping = match @step_along(edit descent, factor.solve(forces), max_halvings: 5) {
-    some(fraction) if fraction == 1.0 => max(@damping / 3.0, @least_damping())
-    some(fraction) => @damping * 0.5 / fraction
-    none => @damping * 16.0
-  }
+  step = factor.solve(forces)
+  taken = damping.halve_until(fraction => @try_step(edit descent, step, fraction))
+  @damping.note_step(taken)
 }
 
 // Tips the cloth along a motion that it doesn't resist, in whichever direction the forces favor.
 fn Search.topple(edit self, edit descent: Descent, motion: [Vector], forces: [Vector]) {
   push = math.sum_of_pairs(motion, forces, (part, force) => part.dot(force))
   reach = (0.01 * @size).copysign(push)
-  _ = @step_along(edit descent, motion.map(part => part * reach), max_halvings: 30)
+  step = motion.map(part => part * reach)
+  _ = damping.halve_until(fraction => @try_step(edit descent, step, fraction), max_halvings: 30)
 }
 
 // Tests for toppling if the cloth is balanced, and otherwise only now and then.
@@ -102,7 +88,7 @@ fn Search.footing(
   round: Size,
 ) -> Stability {
   if not is_balanced and round % rounds_between_topples != 0 { return :unknown }
-  stability.assess(descent, fronts, @least_damping())
+  stability.assess(descent, fronts, @damping.least)
 }
 
 // Takes at most one step, and returns whether it lowered the energy.

@@ -6,6 +6,7 @@
 import math
 import ./cholesky
 import ./cloth { Cloth, Fabric }
+import ./damping { Damping }
 import ./dissection { Front }
 import ./geometry { Shape, Vector, diagonal }
 import ./parts { Part }
@@ -19,7 +20,7 @@ pub type StandIn {
   parts: [Part],
   floating: List<Size>,  // the points of flat parts, which mustn't fall over yet
   fronts: List<Front>,
-  damping: F64,  // as in solver.stet, but in units of each part's size
+  damping: Damping,  // in units of each part's size
 }
 
 // It's about a grain thick, and its own weight would stretch it by 1%. So it does the same at any
@@ -41,7 +42,7 @@ pub fn StandIn.new(cloth: Cloth, parts: [Part]) -> StandIn {
   points = parts.flat_map(part => part.points)
   fronts = dissection.plan(sheet.stiffness(sheet.flat_shape()), sheet.mesh.points, points)
   floating = parts.filter(part => part.is_flat()).flat_map(part => part.points)
-  StandIn { sheet, parts, floating, fronts, damping: 10.0 }
+  StandIn { sheet, parts, floating, fronts, damping: Damping(size: 1.0, least: 0.1) }
 }
 
 fn StandIn.energy(self, shape: Shape, tows: [Tow]) -> F64 {
@@ -55,7 +56,7 @@ fn StandIn.newton_step(self, shape: Shape, tows: [Tow]) -> List<Vector>? {
   var matrix = @sheet.stiffness(shape), forces = @sheet.forces(shape)
   for part in @parts {
     for point in part.points {
-      matrix.add(point, point, diagonal(@damping * @sheet.weights[point] / part.size))
+      matrix.add(point, point, diagonal(@damping.strength * @sheet.weights[point] / part.size))
     }
   }
 
@@ -71,16 +72,12 @@ fn StandIn.newton_step(self, shape: Shape, tows: [Tow]) -> List<Vector>? {
 // Halves a step until it lowers the energy and inverts nothing. Returns the fraction that it took.
 fn StandIn.step_along(self, edit route: Route, step: [Vector], tows: [Tow]) -> F64? {
   energy = @energy(route.shape, tows)
-  for halvings in 0..=5 {
-    fraction = 0.5.powi(halvings)
+  damping.halve_until(fraction => {
     next = List.filled_by(step.size, point => route.shape[point] + step[point] * fraction)
-    if @energy(next, tows) <= energy {
-      route.move_to(next) catch _ { continue }
-      return fraction
-    }
-  }
-
-  none
+    if not @energy(next, tows) <= energy { return false }
+    route.move_to(next) catch _ { return false }
+    true
+  })
 }
 
 // The sheet needn't be at rest, since the solver settles the real cloth afterward.
@@ -90,17 +87,12 @@ const max_rounds = 20
 pub fn StandIn.follow(edit self, edit route: Route, tows: [Tow]) {
   for _ in 0..max_rounds {
     step = @newton_step(route.shape, tows) else {
-      @damping *= 4.0
+      @damping.note_buckling()
       continue
     }
 
     is_small = @parts.all(part => part.points.all(at => step[at].length() < 0.3 * part.grain))
-    @damping = match @step_along(edit route, step, tows) {
-      some(fraction) if fraction == 1.0 => max(@damping / 3.0, 0.1)
-      some(fraction) => @damping * 0.5 / fraction
-      none => @damping * 16.0
-    }
-
-    if is_small and @damping < 10.0 { return }
+    @damping.note_step(@step_along(edit route, step, tows))
+    if is_small and @damping.strength < damping.first_strength { return }
   }
 }
