@@ -3,7 +3,8 @@ import ./geometry { Vector }
 import ./mesh { Mesh }
 import ./obj { Decimals }
 import ./rounding
-import ./solver { Drape, Ending }
+import ./search { Ending }
+import ./solver { Drape }
 
 // The word that opens the summary and the shape's file.
 fn verdict(ending: Ending) -> Str {
