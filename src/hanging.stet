@@ -18,12 +18,11 @@ table Plan | max_batches: Size | grip: F64 {
 
 // Carries each part to its places without bending it. No step turns it by more than 45°.
 fn carry(edit route: Route, moving: [Part]) {
-  motions = moving.map(part => part.best_motion(route.cloth))
   for fraction in [0.25, 0.5, 0.75, 1.0] {
     var next = route.cloth.flat_shape()
-    for at, part in moving {
+    for part in moving {
       for point in part.points {
-        next[point] = motions[at].offset(route.cloth.mesh.points[point], fraction)
+        next[point] = part.handling.motion.offset(route.cloth.mesh.points[point], fraction)
       }
     }
 
@@ -36,9 +35,9 @@ fn carry(edit route: Route, moving: [Part]) {
 data Errand { pin: Size, gap: Vector, grain: F64, shake: F64 }
 
 fn errands_in(route: Route, moving: [Part], batch: Size) -> List<Errand> {
-  moving.filter(part => batch < part.batches.size).flat_map(part => {
-    shake = if part.is_flat() { 0.0 } else { 0.01 * part.grain }
-    part.batches[batch].map(pin => {
+  moving.filter(part => batch < part.handling.batches.size).flat_map(part => {
+    shake = part.handling.shake
+    part.handling.batches[batch].map(pin => {
       Errand { pin, gap: route.cloth.travel(pin) - route.shape[pin], grain: part.grain, shake }
     })
   })
@@ -50,7 +49,8 @@ const max_legs = 16
 // Tows the pins to their places a batch at a time, until they're all but there.
 fn draw_in(edit route: Route, moving: [Part], grip: F64) {
   var stand_in = StandIn(route.cloth, moving), tows = List<Tow>(), rng = random.new(1)
-  for batch in 0..(moving.map(part => part.batches.size).max() else panic("some part moves")) {
+  batch_count = moving.map(part => part.handling.batches.size).max() else panic("some part moves")
+  for batch in 0..batch_count {
     errands = errands_in(route, moving, batch)
     widest =
       errands.map(errand => errand.gap.length() / errand.grain).max() else panic("a batch has pins")
@@ -59,7 +59,7 @@ fn draw_in(edit route: Route, moving: [Part], grip: F64) {
     for left in reverse 0..legs {
       tows.truncate(earlier)
       for Errand { pin, gap, shake, .. } in errands {
-        // Without a tremor, a flat sheet would have no reason to buckle. Its seed is fixed.
+        // The seed is fixed, so that the same input always gives the same drape.
         tremor = vector(rng.normal(), rng.normal(), rng.normal()) * shake
         goal = route.cloth.travel(pin) - gap * (F64(left) / F64(legs)) + tremor
         tows.push(Tow { pin, goal, stiffness: grip })

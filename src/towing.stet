@@ -11,14 +11,32 @@ import ./dissection { Front }
 import ./geometry { Shape, Vector, diagonal }
 import ./parts { Part }
 import ./route { Route }
+import ./sparse { Matrix }
 
 // A spring of no length, which pulls a pin toward an offset from the pattern.
 pub data Tow { pin: Size, goal: Vector, stiffness: F64 }
 
+fn Tow.energy(self, shape: Shape) -> F64 {
+  0.5 * @stiffness * (@goal - shape[@pin]).length_squared()
+}
+
+fn Tow.apply(self, shape: Shape, edit forces: [Vector], edit matrix: Matrix) {
+  forces[@pin] += (@goal - shape[@pin]) * @stiffness
+  matrix.add(@pin, @pin, diagonal(@stiffness))
+}
+
+// A steady upward force that holds up a point's weight. The point can't just be weightless, since
+// it's damped in proportion to its weight.
+data Lift { point: Size, force: F64 }
+
+fn Lift.energy(self, shape: Shape) -> F64 { -@force * shape[@point].z }
+
+fn Lift.apply(self, edit forces: [Vector]) { forces[@point].z += @force }
+
 pub type StandIn {
   sheet: Cloth,
   parts: [Part],
-  floating: List<Size>,  // the points of flat parts, which mustn't fall over yet
+  lifts: List<Lift>,
   fronts: List<Front>,
   damping: Damping,  // in units of each part's size
 }
@@ -41,14 +59,15 @@ pub fn StandIn.new(cloth: Cloth, parts: [Part]) -> StandIn {
   sheet = cloth.remade(fabrics)
   points = parts.flat_map(part => part.points)
   fronts = dissection.plan(sheet.stiffness(sheet.flat_shape()), sheet.mesh.points, points)
-  floating = parts.filter(part => part.is_flat()).flat_map(part => part.points)
-  StandIn { sheet, parts, floating, fronts, damping: Damping(size: 1.0, least: 0.1) }
+  lifted = parts.flat_map(part => part.handling.lifted)
+  lifts = lifted.map(point => Lift { point, force: sheet.weights[point] })
+  StandIn { sheet, parts, lifts, fronts, damping: Damping(size: 1.0, least: 0.1) }
 }
 
 fn StandIn.energy(self, shape: Shape, tows: [Tow]) -> F64 {
   @sheet.energy(shape).total
-    - math.sum_of(@floating, point => @sheet.weights[point] * shape[point].z)
-    + math.sum_of(tows, tow => 0.5 * tow.stiffness * (tow.goal - shape[tow.pin]).length_squared())
+    + math.sum_of(@lifts, lift => lift.energy(shape))
+    + math.sum_of(tows, tow => tow.energy(shape))
 }
 
 // Returns none if there's too little damping to keep the sheet from buckling.
@@ -60,12 +79,8 @@ fn StandIn.newton_step(self, shape: Shape, tows: [Tow]) -> List<Vector>? {
     }
   }
 
-  for point in @floating { forces[point].z += @sheet.weights[point] }
-  for Tow { pin, goal, stiffness } in tows {
-    matrix.add(pin, pin, diagonal(stiffness))
-    forces[pin] += (goal - shape[pin]) * stiffness
-  }
-
+  for lift in @lifts { lift.apply(edit forces) }
+  for tow in tows { tow.apply(shape, edit forces, edit matrix) }
   cholesky.factor(matrix, @fronts)?.solve(forces)
 }
 
