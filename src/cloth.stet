@@ -1,10 +1,11 @@
 // A pinned pattern of some fabric, with its energy and forces in any shape.
 import math
 import ./bending { Plate }
-import ./curvature { Joint }
-import ./folding { Arms, Hinge }
-import ./geometry { Shape, Vector, negligible, vector }
-import ./mesh { Mesh, Side }
+import ./curvature
+import ./folding { Hinge }
+import ./geometry { Shape, Vector, vector }
+import ./mesh { Mesh }
+import ./overflow
 import ./pattern { Pattern }
 import ./pins { Pinning }
 import ./sparse { Matrix }
@@ -42,22 +43,6 @@ pub type Cloth {
 // rounding doesn't make a small fall look like a rise.
 pub data Energy { total: F64, gravity: F64, stretch: F64, bending: F64 }
 
-// The fabric's figures would overflow a float on this mesh, or leave a point with no weight.
-pub data OutOfRange {}
-
-pub data TooFar { point: Size }
-
-// Shapes are measured from the pattern, so if a pin went far enough, rounding would distort its
-// triangles, and those that were saved wouldn't be the ones that were checked.
-fn check_travel(mesh: Mesh, places: [Vector]) {
-  for triangle, corners in mesh.triangles {
-    for point in corners {
-      rounding = F64.epsilon() * (places[point] - mesh.points[point]).length()
-      if rounding > negligible * mesh.least_height(triangle) { fail TooFar { point } }
-    }
-  }
-}
-
 // Each point carries a third of each triangle that it's a corner of.
 fn point_weights(mesh: Mesh, fabrics: [Fabric]) -> List<F64> {
   var weights = List.filled(mesh.points.size, 0.0)
@@ -67,12 +52,6 @@ fn point_weights(mesh: Mesh, fabrics: [Fabric]) -> List<F64> {
   }
 
   weights
-}
-
-// Returns the area beside an edge over the square of its length.
-fn breadth(mesh: Mesh, sides: [Side]) -> F64 {
-  edge = mesh.points[sides[0].to] - mesh.points[sides[0].from]
-  math.sum_of(sides, side => mesh.area_vector(side.triangle).length()) / edge.length_squared()
 }
 
 // Returns what takes the place of the stretch stiffness when a triangle is pushed. Cloth as long
@@ -94,23 +73,6 @@ fn make_membrane(facet: Facet, fabric: Fabric) -> Membrane {
   Membrane(facet.points, facet.flat, fabric.stretch, fabric.slack_stiffness(facet.flat))
 }
 
-fn make_hinge(mesh: Mesh, joint: Joint) -> Hinge {
-  Joint { left, right } = joint
-  origin = mesh.points[left.from]
-  arms = Arms {
-    edge: mesh.points[left.to] - origin,
-    left: mesh.points[left.apex] - origin,
-    right: mesh.points[right.apex] - origin,
-  }
-
-  Hinge {
-    points: [left.from, left.to, left.apex, right.apex],
-    flat: arms,
-    flat_fold: arms.fold(),
-    triangle: right.triangle,
-  }
-}
-
 // Fails if the pins don't hold every piece.
 pub fn Cloth.new(flat: Pattern, pinning: Pinning, fabric: Fabric) -> Cloth {
   claim if succeeds { pins.hold_every_piece(flat, pinning) }
@@ -120,7 +82,7 @@ pub fn Cloth.new(flat: Pattern, pinning: Pinning, fabric: Fabric) -> Cloth {
       and identical(result.places, pinning.places)
   }
 
-  check_travel(flat.mesh, pinning.places)
+  overflow.check_travel(flat.mesh, pinning.places)
   pins.check(flat, pinning)
   cut_out(flat.mesh, pinning, List.filled(flat.mesh.triangles.size, fabric))
 }
@@ -133,16 +95,10 @@ pub fn Cloth.remade(self, fabrics: [Fabric]) -> Cloth {
 fn cut_out(mesh: Mesh, pinning: Pinning, fabrics: [Fabric]) -> Cloth {
   require pinning.is_pinned.size == mesh.points.size, pinning.places.size == mesh.points.size
 
-  var joints = List<Joint>()
-  for sides in mesh.edges() {
-    // The cloth's stiffness against pulling this edge's ends apart has to fit in a float.
-    stiffness = fabrics[sides[0].triangle].stretch * breadth(mesh, sides)
-    if not stiffness.is_finite() { fail OutOfRange {} }
-    if sides is [left, right] { joints.push(Joint { left, right }) }
-  }
-
-  hinges = joints.map(joint => make_hinge(mesh, joint))
-  terms = curvature.terms(mesh, joints, pinning.is_pinned)
+  edges = mesh.edges()
+  overflow.check_edges(mesh, edges, fabrics)
+  hinges = folding.hinges(mesh, edges)
+  terms = curvature.terms(mesh, hinges, pinning.is_pinned)
   facets = List.filled_by(mesh.triangles.size, at => make_facet(mesh, at, fabrics[at]))
   membranes = List.filled_by(facets.size, at => make_membrane(facets[at], fabrics[at]))
   plates = List.filled_by(facets.size, at => {
@@ -161,9 +117,7 @@ fn cut_out(mesh: Mesh, pinning: Pinning, fabrics: [Fabric]) -> Cloth {
     plates,
   }
 
-  has_weight =
-    cloth.weights.all(weight => weight >= F64.smallest_normal()) and cloth.weight().is_finite()
-  if not (has_weight and cloth.energy(cloth.flat_shape()).total.is_finite()) { fail OutOfRange {} }
+  overflow.check_totals(cloth)
   cloth
 }
 

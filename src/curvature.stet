@@ -4,6 +4,7 @@
 // each side. Those three tilts give its curvature in every direction, and the two at a hinge add up
 // to its bend. Each bend is split in a way that's right for any even curvature, so the answer
 // doesn't depend on how the mesh runs.
+import ./folding { Hinge }
 import ./geometry { Vector, diagonal, outer, vector }
 import ./mesh { Mesh, Side }
 
@@ -45,29 +46,27 @@ fn Axes.tilt(self, mesh: Mesh, side: Side) -> Curvature {
   (@square(to_apex) - @square(half)) / (2.0 * height(mesh, side))
 }
 
-// The two sides that meet at a hinge.
-pub data Joint { left: Side, right: Side }
-
 // The dot product of this with an even curvature is the bend that it gives a hinge.
-fn Axes.bend(self, mesh: Mesh, joint: Joint) -> Curvature {
-  @tilt(mesh, joint.left) + @tilt(mesh, joint.right)
+fn Axes.bend(self, mesh: Mesh, hinge: Hinge) -> Curvature {
+  [left, right] = hinge.sides()
+  @tilt(mesh, left) + @tilt(mesh, right)
 }
 
 // A fraction of a hinge's bend.
 data Share { hinge: Size, fraction: F64 }
 
-// Returns a gauge's reading of the even curvature that best fits the bends of these hinges.
+// Returns a gauge's reading of the even curvature that best fits the bends of the hinges `around`.
 fn fitted(
   mesh: Mesh,
-  joints: [Joint],
-  hinges: [Size],
+  hinges: [Hinge],
+  around: [Size],
   axes: Axes,
   gauge: Curvature,
 ) -> List<Share> {
   var normal = diagonal(0.0), weighted = List<Curvature>()
-  for hinge in hinges {
-    Joint { left, right } = joints[hinge]
-    bend = axes.bend(mesh, joints[hinge])
+  for hinge in around {
+    [left, right] = hinges[hinge].sides()
+    bend = axes.bend(mesh, hinges[hinge])
     weight = edge(mesh, left).length() / (height(mesh, left) + height(mesh, right))
     normal += outer(bend, bend) * weight
     weighted.push(bend * weight)
@@ -78,23 +77,23 @@ fn fitted(
   trace = normal.x.x + normal.y.y + normal.z.z
   inverse = (normal / trace + diagonal(1e-3)).inverse() else panic("it's positive definite")
   reading = inverse.apply(gauge) / trace
-  List.filled_by(hinges.size, at => Share {
-    hinge: hinges[at],
+  List.filled_by(around.size, at => Share {
+    hinge: around[at],
     fraction: weighted[at].dot(reading),
   })
 }
 
 // Returns what the left tilt at a hinge has to gain, and the right to lose, once the bend has been
 // split by the triangles' heights. `around` lists the hinges of both triangles.
-fn correction(mesh: Mesh, joints: [Joint], hinge: Size, around: [Size]) -> List<Share> {
-  joint = joints[hinge]
-  (axes, left, right) =
-    (Axes(mesh, joint.left.triangle), height(mesh, joint.left), height(mesh, joint.right))
-  missed = axes.tilt(mesh, joint.left) - axes.bend(mesh, joint) * (left / (left + right))
+fn correction(mesh: Mesh, hinges: [Hinge], hinge: Hinge, around: [Size]) -> List<Share> {
+  [left_side, right_side] = hinge.sides()
+  axes = Axes(mesh, left_side.triangle)
+  (left, right) = (height(mesh, left_side), height(mesh, right_side))
+  missed = axes.tilt(mesh, left_side) - axes.bend(mesh, hinge) * (left / (left + right))
 
   // Triangles that make a parallelogram need none, and it's quicker to solve for fewer terms.
   if missed.length() < 0.01 * (left + right) { return [] }
-  fitted(mesh, joints, around, axes, missed)
+  fitted(mesh, hinges, around, axes, missed)
 }
 
 // Cloth that's pinned at all three corners of a triangle can hardly curve there. With a third of
@@ -126,31 +125,31 @@ fn release(edit terms: Terms, mesh: Mesh, loose_sides: [Side]) {
   }
 }
 
-// Returns the terms of each triangle. `joints` has the sides of each hinge.
-pub fn terms(mesh: Mesh, joints: [Joint], is_pinned: [Bool]) -> List<Terms> {
+// Returns the terms of each triangle.
+pub fn terms(mesh: Mesh, hinges: [Hinge], is_pinned: [Bool]) -> List<Terms> {
   var hinges_of = List.filled(mesh.triangles.size, List<Size>())
   var loose_sides = mesh.sides().chunks(3).map(sides => copy sides)
-  for hinge, joint in joints {
-    for side in [joint.left, joint.right] {
-      hinges_of[side.triangle].push(hinge)
+  for at, hinge in hinges {
+    for side in hinge.sides() {
+      hinges_of[side.triangle].push(at)
       loose_sides[side.triangle].retain(other => other != side)
     }
   }
 
   var all = List.filled(mesh.triangles.size, Terms())
-  for hinge, joint in joints {
-    Joint { left, right } = joint
+  for at, hinge in hinges {
+    [left, right] = hinge.sides()
     around = Set.of(hinges_of[left.triangle] + hinges_of[right.triangle]).keys()
-    gained = correction(mesh, joints, hinge, around)
+    gained = correction(mesh, hinges, hinge, around)
     lost = gained.map(share => Share { ..share, fraction: -share.fraction })
     (left_give, right_give) = (give(mesh, is_pinned, left), give(mesh, is_pinned, right))
     fraction = left_give / (left_give + right_give)
-    add_tilt(edit all[left.triangle], mesh, left, gained + [Share { hinge, fraction }])
+    add_tilt(edit all[left.triangle], mesh, left, gained + [Share { hinge: at, fraction }])
     add_tilt(
       edit all[right.triangle],
       mesh,
       right,
-      lost + [Share { hinge, fraction: 1.0 - fraction }],
+      lost + [Share { hinge: at, fraction: 1.0 - fraction }],
     )
   }
 

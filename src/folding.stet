@@ -4,14 +4,47 @@
 // The fold is 2 tan(angle / 2). That's close to the angle while it's small, but grows without limit
 // as the triangles close up, which keeps one from being pressed through the other.
 import ./geometry { Block, Shape, Vector, outer }
+import ./mesh { Mesh, Side }
 import ./sparse { Matrix }
 
 pub data Hinge {
-  points: [Size; 4],  // the edge's two ends, and then each triangle's apex
-  flat: Arms,         // in the flat pattern
-  flat_fold: F64,     // the fold that rounded coordinates leave in the pattern
-  triangle: Size,     // one of the two, to name in messages
+  points: [Size; 4],     // the edge's two ends, and then each triangle's apex
+  triangles: [Size; 2],  // the left and the right
+  flat: Arms,            // in the flat pattern
+  flat_fold: F64,        // the fold that rounded coordinates leave in the pattern
 }
+
+fn Hinge.new(mesh: Mesh, left: Side, right: Side) -> Hinge {
+  origin = mesh.points[left.from]
+  flat = Arms {
+    edge: mesh.points[left.to] - origin,
+    left: mesh.points[left.apex] - origin,
+    right: mesh.points[right.apex] - origin,
+  }
+
+  Hinge {
+    points: [left.from, left.to, left.apex, right.apex],
+    triangles: [left.triangle, right.triangle],
+    flat,
+    flat_fold: flat.fold(),
+  }
+}
+
+pub fn hinges(mesh: Mesh, edges: [List<Side>]) -> List<Hinge> {
+  edges.filter_map(sides => if sides is [left, right] { Hinge(mesh, left, right) } else { none })
+}
+
+// Returns the left side and the right. In a pattern, they run opposite ways along their edge.
+pub fn Hinge.sides(self) -> [Side; 2] {
+  [from, to, left_apex, right_apex] = @points
+  [
+    Side { triangle: @triangles[0], from, to, apex: left_apex },
+    Side { triangle: @triangles[1], from: to, to: from, apex: right_apex },
+  ]
+}
+
+// The one of its two triangles that's named in messages.
+pub fn Hinge.triangle(self) -> Size { @triangles[1] }
 
 // One of a hinge's triangles.
 data Wing {

@@ -1,8 +1,9 @@
 // Takes the cloth from the flat pattern to a shape that has every pin at its place.
 import random
-import ./cloth { Cloth, OutOfRange }
+import ./cloth { Cloth }
 import ./descent { Descent }
 import ./geometry { Vector, negligible, vector }
+import ./overflow { OutOfRange }
 import ./parts { Part }
 import ./route { Blocked, Route }
 import ./towing { StandIn, Tow }
@@ -88,7 +89,7 @@ fn fasten(edit route: Route) {
   // A hinge that's open by a small angle has a fold of 4 over that angle.
   for hinge in route.cloth.hinges {
     if hinge.fold(route.shape).abs() >= 4.0 / negligible {
-      fail Blocked { triangle: hinge.triangle }
+      fail Blocked { triangle: hinge.triangle() }
     }
   }
 }

@@ -58,7 +58,7 @@ pub fn find(cloth: Cloth, before: Shape, after: Shape) -> Size? {
   }
 
   for hinge in cloth.hinges {
-    if not folds_gradually(hinge, before, after) { return hinge.triangle }
+    if not folds_gradually(hinge, before, after) { return hinge.triangle() }
   }
 
   none

@@ -5,6 +5,7 @@ import ./cloth { Cloth, Fabric }
 import ./geometry { Vector }
 import ./hanging
 import ./obj { Decimals }
+import ./overflow
 import ./pattern
 import ./pins { Pinning }
 import ./places
@@ -198,9 +199,8 @@ fn run(options: Options) -> u8 {
         "line {row.line} of {file.text()}: {row.mistake.message()}"
       }
       pins.TooFewPins(pieces) => pieces.message()
-      cloth.OutOfRange(_) => "the fabric's figures are too large or too small to compute with"
-      cloth.TooFar(far) =>
-        "point {far.point + 1} is placed too far from the pattern to compute with"
+      overflow.OutOfRange(figures) => figures.message()
+      overflow.TooFar(far) => far.message()
       route.Blocked(blocked) => blocked.message()
     }
 
