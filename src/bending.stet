@@ -1,8 +1,10 @@
 // Each triangle is a plate, whose energy is stiffness * curvature^2 / 2. Its curvature is a fixed
 // sum of the bends of the hinges around it, which curvature.stet works out.
+import ./cloth { Fabric }
 import ./curvature { Curvature, Terms }
 import ./folding { Hinge }
 import ./geometry { Shape, Vector, diagonal, outer }
+import ./mesh { Mesh }
 import ./sparse { Matrix }
 
 // `slots` says where the hinge's points are among the plate's.
@@ -14,7 +16,7 @@ pub type Plate {
   stiffness: F64,      // N m^3: the fabric's, times the triangle's flat area
 }
 
-pub fn Plate.new(terms: Terms, hinges: [Hinge], stiffness: F64) -> Plate {
+fn Plate.new(terms: Terms, hinges: [Hinge], stiffness: F64) -> Plate {
   var plate = Plate { terms: [], points: [], stiffness }
   for hinge, curvature in terms {
     var slots: [Size; 4] = [0; 4]
@@ -27,6 +29,19 @@ pub fn Plate.new(terms: Terms, hinges: [Hinge], stiffness: F64) -> Plate {
   }
 
   plate
+}
+
+// Returns a plate for each triangle.
+pub fn make_plates(
+  mesh: Mesh,
+  hinges: [Hinge],
+  is_pinned: [Bool],
+  fabrics: [Fabric],
+) -> List<Plate> {
+  terms = curvature.terms(mesh, hinges, is_pinned)
+  List.filled_by(terms.size, at => {
+    Plate(terms[at], hinges, fabrics[at].bending * mesh.area_vector(at).length())
+  })
 }
 
 pub fn bends(hinges: [Hinge], shape: Shape) -> List<F64> { hinges.map(hinge => hinge.bend(shape)) }

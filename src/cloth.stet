@@ -1,7 +1,6 @@
 // A pinned pattern of some fabric, with its energy and forces in any shape.
 import math
 import ./bending { Plate }
-import ./curvature
 import ./folding { Hinge }
 import ./geometry { Shape, Vector, vector }
 import ./mesh { Mesh }
@@ -54,25 +53,6 @@ fn point_weights(mesh: Mesh, fabrics: [Fabric]) -> List<F64> {
   weights
 }
 
-// Returns what takes the place of the stretch stiffness when a triangle is pushed. Cloth as long
-// as its longest side buckles under pi^2 * bending / length^2, which this reaches at 2% of
-// shortening.
-fn Fabric.slack_stiffness(self, sides: [Vector; 3]) -> F64 {
-  longest_squared = sides.map(side => side.length_squared()).max() else panic("there are three")
-  min(@stretch, math.pi * math.pi * @bending / longest_squared / 0.02)
-}
-
-fn make_facet(mesh: Mesh, triangle: Size, fabric: Fabric) -> Facet {
-  points = mesh.triangles[triangle]
-  (a, b, c) = mesh.corners(triangle)
-  flat_area = mesh.area_vector(triangle).length()
-  Facet { points, flat: [c - b, a - c, b - a], flat_area, stiffness: fabric.stretch }
-}
-
-fn make_membrane(facet: Facet, fabric: Fabric) -> Membrane {
-  Membrane(facet.points, facet.flat, fabric.stretch, fabric.slack_stiffness(facet.flat))
-}
-
 // Fails if the pins don't hold every piece.
 pub fn Cloth.new(flat: Pattern, pinning: Pinning, fabric: Fabric) -> Cloth {
   claim if succeeds { pins.hold_every_piece(flat, pinning) }
@@ -97,24 +77,17 @@ fn cut_out(mesh: Mesh, pinning: Pinning, fabrics: [Fabric]) -> Cloth {
 
   edges = mesh.edges()
   overflow.check_edges(mesh, edges, fabrics)
-  hinges = folding.hinges(mesh, edges)
-  terms = curvature.terms(mesh, hinges, pinning.is_pinned)
-  facets = List.filled_by(mesh.triangles.size, at => make_facet(mesh, at, fabrics[at]))
-  membranes = List.filled_by(facets.size, at => make_membrane(facets[at], fabrics[at]))
-  plates = List.filled_by(facets.size, at => {
-    Plate(terms[at], hinges, fabrics[at].bending * facets[at].flat_area)
-  })
-
+  hinges = folding.make_hinges(mesh, edges)
   cloth = Cloth {
     mesh,
     is_pinned: pinning.is_pinned,
     places: pinning.places,
     weights: point_weights(mesh, fabrics),
     fabrics: copy fabrics,
-    membranes,
-    facets,
+    membranes: List.filled_by(mesh.triangles.size, at => Membrane(mesh, at, fabrics[at])),
+    facets: List.filled_by(mesh.triangles.size, at => Facet(mesh, at, fabrics[at].stretch)),
+    plates: bending.make_plates(mesh, hinges, pinning.is_pinned, fabrics),
     hinges,
-    plates,
   }
 
   overflow.check_totals(cloth)

@@ -30,7 +30,7 @@ fn Hinge.new(mesh: Mesh, left: Side, right: Side) -> Hinge {
   }
 }
 
-pub fn hinges(mesh: Mesh, edges: [List<Side>]) -> List<Hinge> {
+pub fn make_hinges(mesh: Mesh, edges: [List<Side>]) -> List<Hinge> {
   edges.filter_map(sides => if sides is [left, right] { Hinge(mesh, left, right) } else { none })
 }
 

@@ -36,6 +36,12 @@ pub fn Mesh.corners(self, triangle: Size) -> (Vector, Vector, Vector) {
   (@points[a], @points[b], @points[c])
 }
 
+// Returns the side that's opposite each corner.
+pub fn Mesh.opposite_sides(self, triangle: Size) -> [Vector; 3] {
+  (a, b, c) = @corners(triangle)
+  [c - b, a - c, b - a]
+}
+
 pub fn Mesh.area_vector(self, triangle: Size) -> Vector {
   (a, b, c) = @corners(triangle)
   geometry.area_vector(b - a, c - a)

@@ -2,6 +2,7 @@
 // there can't go on without inverting it. So once a triangle has lost half of its area, the stretch
 // energy gains a term that grows without limit as the rest is lost.
 import ./geometry { Block, Shape, Vector, area_vector, outer, vector }
+import ./mesh { Mesh }
 import ./sparse { Matrix }
 
 // The fraction of its flat area below which a triangle resists.
@@ -12,6 +13,15 @@ pub data Facet {
   flat: [Vector; 3],  // the side opposite each point, in the flat pattern
   flat_area: F64,
   stiffness: F64,  // N/m
+}
+
+pub fn Facet.new(mesh: Mesh, triangle: Size, stiffness: F64) -> Facet {
+  Facet {
+    points: mesh.triangles[triangle],
+    flat: mesh.opposite_sides(triangle),
+    flat_area: mesh.area_vector(triangle).length(),
+    stiffness,
+  }
 }
 
 // A facet that resists. `push` and `slope` are the energy's first and second derivatives by area.

@@ -9,7 +9,10 @@
 // points. If it resisted as hard as it resists a pull, the mesh could only fold along its own
 // edges, and a tablecloth would stay up like crumpled foil. It's squashing.stet that keeps it from
 // shrinking away.
+import math
+import ./cloth { Fabric }
 import ./geometry { Block, Shape, Vector, area_vector, diagonal, outer }
+import ./mesh { Mesh }
 import ./sparse { Matrix }
 
 pub type Membrane {
@@ -25,27 +28,30 @@ fn gradient(opposite: Vector, normal: Vector, area: F64) -> Vector {
   normal.cross(opposite) / (2.0 * area)
 }
 
-// `sides` has the side opposite each point, in the flat pattern.
-pub fn Membrane.new(
-  points: [Size; 3],
-  sides: [Vector; 3],
-  stiffness: F64,
-  slack_stiffness: F64,
-) -> Membrane {
+// Returns what takes the place of the stretch stiffness when a triangle is pushed. Cloth as long
+// as its longest side buckles under pi^2 * bending / length^2, which this reaches at 2% of
+// shortening.
+fn slack_stiffness(fabric: Fabric, sides: [Vector; 3]) -> F64 {
+  longest_squared = sides.map(side => side.length_squared()).max() else panic("there are three")
+  min(fabric.stretch, math.pi * math.pi * fabric.bending / longest_squared / 0.02)
+}
+
+pub fn Membrane.new(mesh: Mesh, triangle: Size, fabric: Fabric) -> Membrane {
+  sides = mesh.opposite_sides(triangle)
   face = area_vector(sides[0], sides[1])
   area = face.length()
   normal = face / area
   first = sides[0] * (area.sqrt() / sides[0].length())
   Membrane {
-    points,
+    points: mesh.triangles[triangle],
     square: [first, normal.cross(first)],
     gradients: [
       gradient(sides[0], normal, area),
       gradient(sides[1], normal, area),
       gradient(sides[2], normal, area),
     ],
-    stiffness,
-    slack_stiffness,
+    stiffness: fabric.stretch,
+    slack_stiffness: slack_stiffness(fabric, sides),
   }
 }
 
