@@ -13,9 +13,6 @@ import ./stretching { Membrane }
 
 const gravity = 9.80665
 
-// How far the sum of the pulls on the pins may be from the cloth's weight, as a fraction of it.
-const pull_tolerance = 1e-4
-
 pub data Fabric {
   density: F64,  // kg/m^2
   stretch: F64,  // N/m: the tension for each meter of width, divided by the strain
@@ -154,69 +151,5 @@ pub fn Cloth.free_points(self) -> List<Size> {
   List.filled_by(@is_pinned.size, point => Size(point)).filter(point => not @is_pinned[point])
 }
 
-// Returns the net force on a point as a fraction of its own weight.
-pub fn Cloth.imbalance(self, forces: [Vector], point: Size) -> F64 {
-  (forces[point] / @weights[point]).length()
-}
-
-pub fn Cloth.is_balanced(self, forces: [Vector], tolerance: F64) -> Bool {
-  require forces.size == @is_pinned.size, @weights.size == @is_pinned.size
-
-  claim result == every point in 0..@is_pinned.size {
-    @is_pinned[point] or (forces[point] / @weights[point]).length() <= tolerance
-  }
-
-  for point, is_pinned in @is_pinned {
-    if not (is_pinned or @imbalance(forces, point) <= tolerance) { return false }
-  }
-
-  true
-}
-
-// Bounds the strain that could come just from rounding the coordinates of a triangle's corners.
-fn Cloth.strain_error(self, shape: Shape, triangle: Size) -> F64 {
-  reach =
-    @mesh.triangles[triangle].sum(point => @mesh.points[point].length() + shape[point].length())
-  4.0 * F64.epsilon() * reach / @mesh.least_height(triangle)
-}
-
-// Returns the largest strain and the lowest triangle that has it, or none if no strain is above
-// zero. Rounding error neither counts as strain nor breaks a tie.
-pub fn Cloth.greatest_strain(self, shape: Shape) -> (F64, Size)? {
-  strains = @membranes.map(membrane => membrane.strain(shape))
-  errors = List.filled_by(strains.size, triangle => @strain_error(shape, triangle))
-  stretched = List.filled_by(strains.size, at => Size(at)).filter(at => strains[at] > errors[at])
-  most = try stretched.max_by(at => strains[at])
-  lowest = stretched.first_where(at => strains[most] - strains[at] <= errors[most] + errors[at])
-  (strains[most], lowest else panic("it ties with itself"))
-}
-
 // In newtons.
 pub fn Cloth.weight(self) -> F64 { @weights.sum() }
-
-// Adds up the pulls on the pins.
-pub fn Cloth.total_pull(self, forces: [Vector]) -> Vector {
-  require forces.size == @is_pinned.size
-
-  claim identical(result, pull_on_first(@is_pinned, forces, forces.size))
-
-  var total = Vector.zero()
-  for point, force in forces {
-    if @is_pinned[point] { total += force }
-  }
-
-  total
-}
-
-// The sum of the forces on the pins that are among the first `count` points.
-pub spec fn pull_on_first(is_pinned: [Bool], forces: [Vector], count: Int) -> Vector {
-  force = forces.get(count - 1) else return Vector.zero()
-  earlier = pull_on_first(is_pinned, forces, count - 1)
-  if is_pinned.get(count - 1) == true { earlier + force } else { earlier }
-}
-
-// Whether the pulls add up to the weight, straight down. What's left on the free points is missing
-// from the pins, so a loose tolerance on those wouldn't ensure this.
-pub fn Cloth.pins_carry_weight(self, forces: [Vector]) -> Bool {
-  (@total_pull(forces) / @weight() - vector(0.0, 0.0, -1.0)).length() <= pull_tolerance
-}

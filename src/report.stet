@@ -1,10 +1,12 @@
 // Puts a finished run into words and tables.
+import ./balance
 import ./geometry { Vector }
 import ./mesh { Mesh }
 import ./obj { Decimals }
 import ./rounding
 import ./search { Ending }
 import ./solver { Drape }
+import ./strain
 
 // The word that opens the summary and the shape's file.
 fn verdict(ending: Ending) -> Str {
@@ -37,10 +39,10 @@ fn brief(value: F64) -> Text {
 }
 
 fn greatest_stretch(drape: Drape) -> Text {
-  (strain, triangle) = drape.descent.cloth.greatest_strain(drape.descent.shape) else return "none"
+  (most, triangle) = strain.greatest(drape.descent.cloth, drape.descent.shape) else return "none"
 
   // A stretch of 10% may be computed as 9.999…, which `brief` by itself would give a fifth digit.
-  percent = brief(100.0 * strain).to_float() else panic("the energy is finite, so the strain is")
+  percent = brief(100.0 * most).to_float() else panic("the energy is finite, so the strain is")
   "{brief(percent)}% in triangle {triangle + 1}"
 }
 
@@ -49,14 +51,14 @@ pub fn summary(drape: Drape, has_places: Bool) -> Text {
 
   cloth = drape.descent.cloth
   forces = cloth.forces(drape.descent.shape)
-  worst = cloth.free_points().map(point => cloth.imbalance(forces, point)).max() else 0.0
+  worst = cloth.free_points().map(point => balance.imbalance(cloth, forces, point)).max() else 0.0
   last_line = if has_places { "greatest stretch: {greatest_stretch(drape)}\n" } else { "" }
 
   """
     {headline(drape)}
     energy: {brief(drape.descent.energy())} J
     weight of the cloth: {brief(cloth.weight())} N
-    downward pull on the pins: {brief(-cloth.total_pull(forces).z)} N
+    downward pull on the pins: {brief(-balance.total_pull(cloth, forces).z)} N
     largest net force on a free point: {brief(worst)} of its weight (tolerance {drape.tolerance})
     {last_line}
     """

@@ -1,4 +1,5 @@
 // Lowers the cloth's energy until its forces balance.
+import ./balance
 import ./cloth { Cloth }
 import ./descent { Descent }
 import ./dissection
@@ -18,7 +19,7 @@ pub type Drape {
 }
   // A run is only called settled if the forces on every free point balance.
   claim if @ending is :settled {
-    @descent.cloth.is_balanced(@descent.cloth.forces(@descent.shape), @tolerance)
+    balance.is_balanced(@descent.cloth, @descent.cloth.forces(@descent.shape), @tolerance)
   }
 
   // Whatever the tolerance, the pulls on its pins then add up to its weight, to 1 part in 10,000.
@@ -27,12 +28,12 @@ pub type Drape {
 // How far the sum of the pulls is from the cloth's weight, straight down, as a fraction of it.
 spec fn pull_error(descent: Descent) -> F64 {
   forces = descent.cloth.forces(descent.shape)
-  pull = cloth.pull_on_first(descent.cloth.is_pinned, forces, forces.size)
+  pull = balance.pull_on_first(descent.cloth.is_pinned, forces, forces.size)
   (pull / descent.cloth.weights.sum() - geometry.vector(0.0, 0.0, -1.0)).length()
 }
 
 fn is_at_rest(cloth: Cloth, forces: [Vector], tolerance: F64) -> Bool {
-  cloth.is_balanced(forces, tolerance) and cloth.pins_carry_weight(forces)
+  balance.is_balanced(cloth, forces, tolerance) and balance.pins_carry_weight(cloth, forces)
 }
 
 // The same input always gives the same drape, so this may not read the clock, a fresh random number

@@ -3,6 +3,7 @@
 // Tall, limp cloth would buckle in many places at once and fall in a heap, whose tucks can't slide
 // out through a mesh. So it follows a guide that's starched until it can stand, and then softened
 // by stages. At first that's only limp enough to bow over in one arch, which then tightens.
+import ./balance
 import ./cloth { Cloth }
 import ./descent { Descent }
 import ./dissection { Front }
@@ -70,7 +71,7 @@ fn follow(take guide: Descent, edit descent: Descent, edit search: Search, max_s
     ending = search.take_round(
       edit guide,
       has_steps_left: descent.steps() < max_steps,
-      balances: (starched, forces) => starched.is_balanced(forces, guide_tolerance),
+      balances: (starched, forces) => balance.is_balanced(starched, forces, guide_tolerance),
       is_progress: shape => descent.try_step(step_between(descent.shape, shape)) is :accepted,
     )
 
