@@ -2,6 +2,7 @@
 import cli
 import io
 import ./cloth { Cloth, Fabric }
+import ./descent { Descent }
 import ./geometry { Vector }
 import ./hanging
 import ./obj { Decimals }
@@ -66,10 +67,8 @@ claim before solver.solve(start, limits) {
   }
 }
 
-fn complain(exit_code: u8, message: Str) -> u8 {
-  io.print_error("drape: {message}")
-  exit_code
-}
+// Why the input was turned down. Any other failure of a run is one to save its results.
+data Refusal { message: Text }
 
 // Whether a cloth is the one that the options and their files describe.
 spec fn is_as_given(cloth: Cloth, options: Options) -> Bool {
@@ -108,7 +107,10 @@ fn read_places(file: cli.File?, point_count: Size) -> Map<Size, Vector> {
   claim if succeeds { are_as_placed(result, file, point_count) }
 
   named = file else return Map()
-  places.parse(io.read(named.path()), point_count)
+  contents = io.read(named.path())
+  places.parse(contents, point_count) catch row {
+    fail Refusal { message: row.message(named.text()) }
+  }
 }
 
 fn read_cloth(options: Options) -> Cloth uses files.read {
@@ -126,43 +128,69 @@ fn read_cloth(options: Options) -> Cloth uses files.read {
   Cloth(flat, Pinning(flat.mesh, is_listed, placed), fabric)
 }
 
+// Returns the run at its step 0.
+fn read_and_hang(options: Options) -> Descent {
+  claim if succeeds {
+    is_as_given(result.cloth, options) and result.history.size == 1
+  }
+
+  hanging.hang(read_cloth(options)) catch e {
+    message = match e {
+      io.Error(error) => "{error}"
+      obj.BadLine(line) => line.message()
+      pattern.Flaw(flaw) => flaw.message()
+      pins.BadPin(pin) => pin.message()
+      pins.TooFewPins(pieces) => pieces.message()
+      overflow.OutOfRange(figures) => figures.message()
+      overflow.TooFar(far) => far.message()
+      route.Blocked(blocked) => blocked.message()
+      Refusal(refusal) => refusal.message
+    }
+
+    fail Refusal { message }
+  }
+}
+
 spec fn has_written(file: Path, text: Str) -> Bool {
   any io.save(path, contents, _) returned _ { path == file and contents == text.bytes }
 }
 
-// Whether each of a run's four files has been saved, and no other.
-spec fn has_saved(folder: Path, drape: Drape, has_places: Bool, decimals: Decimals?) -> Bool {
-  has_written(Output.shape.path(folder), report.shape(drape, decimals))
+// Whether each of a run's four files has been saved as the options ask, and no other.
+spec fn has_saved(drape: Drape, options: Options) -> Bool {
+  folder = options.out.path()
+  has_written(Output.shape.path(folder), report.shape(drape, options.decimals))
     and has_written(Output.pulls.path(folder), report.pulls(drape))
     and has_written(Output.history.path(folder), report.history(drape))
-    and has_written(Output.summary.path(folder), report.summary(drape, has_places))
+    and has_written(Output.summary.path(folder), report.summary(drape, options.has_places()))
     and io.save.calls.size == 4
 }
 
 // The old summary goes first and the new one comes last, so a summary never vouches for the files
 // of another run, even after a crash. The lock keeps two runs from mixing their files.
-fn save(folder: Path, drape: Drape, has_places: Bool, decimals: Decimals?) {
-  claim if succeeds { has_saved(folder, drape, has_places, decimals) }
+fn save(drape: Drape, options: Options) {
+  claim if succeeds { has_saved(drape, options) }
 
+  folder = options.out.path()
   _lock = io.lock("{folder}/")
   io.remove(Output.summary.path(folder))
-  io.save(Output.shape.path(folder), report.shape(drape, decimals))
+  io.save(Output.shape.path(folder), report.shape(drape, options.decimals))
   io.save(Output.pulls.path(folder), report.pulls(drape))
   io.save(Output.history.path(folder), report.history(drape))
-  io.save(Output.summary.path(folder), report.summary(drape, has_places))
+  io.save(Output.summary.path(folder), report.summary(drape, options.has_places()))
 }
 
-fn is_a_result(folder: Path, input: Path) -> Bool {
-  Output.all.any(output => io.is_same_file(output.path(folder), input))
+fn refuse_to_replace(folder: Path, input: Path, name: Str) {
+  if Output.all.any(output => io.is_same_file(output.path(folder), input)) {
+    fail Refusal { message: "the results would replace {name}" }
+  }
 }
 
-// Makes the folder before the run, so that a mistake in its name doesn't waste the run. Returns
-// the input that a result would replace, if any.
-fn prepare_folder(folder: Path, options: Options) -> Text? {
+// Makes the folder before the run, so that a mistake in its name doesn't waste the run.
+fn prepare_folder(options: Options) {
+  folder = options.out.path()
   io.make_folders(folder)
-  if is_a_result(folder, options.mesh.path()) { return "the mesh" }
-  if options.places is some(file) and is_a_result(folder, file.path()) { return "the places" }
-  none
+  refuse_to_replace(folder, options.mesh.path(), "the mesh")
+  if options.places is some(file) { refuse_to_replace(folder, file.path(), "the places") }
 }
 
 // Whether there was just one run, which ended in this way and was saved where the user asked.
@@ -171,57 +199,28 @@ spec fn has_finished(options: Options, is_settled: Bool) -> Bool {
     (drape.ending is :settled) == is_settled
       and is_as_given(drape.descent.cloth, options)
       and identical(drape.tolerance, options.tolerance)
-      and has_saved(options.out.path(), drape, options.has_places(), options.decimals)
+      and has_saved(drape, options)
   }
 }
 
 fn run(options: Options) -> u8 {
-  claim if result == 0 or result == 1 { has_finished(options, result == 0) }
+  claim if succeeds {
+    (result == 0 or result == 1) and has_finished(options, result == 0)
+  }
 
   // What's printed is the summary of a run that has been saved.
   claim before Console.print(text) {
     any solver.solve(_, _) returned drape {
-      has_saved(options.out.path(), drape, options.has_places(), options.decimals)
-        and text == report.summary(drape, options.has_places()).trim_end()
+      has_saved(drape, options) and text == report.summary(drape, options.has_places()).trim_end()
     }
   }
 
-  claim if result == 2 { save never called }
+  claim if fails Refusal { .. } { save never called }
 
-  start = hanging.hang(read_cloth(options)) catch e {
-    message = match e {
-      io.Error(error) => "{error}"
-      obj.BadLine(line) => "line {line.number} of the mesh: {line.mistake.message}"
-      pattern.Flaw(flaw) => flaw.message()
-      pins.BadPin(pin) => pin.message()
-      places.BadRow(row) => {
-        file = options.places else panic("it has been read")
-        "line {row.line} of {file.text()}: {row.mistake.message()}"
-      }
-      pins.TooFewPins(pieces) => pieces.message()
-      overflow.OutOfRange(figures) => figures.message()
-      overflow.TooFar(far) => far.message()
-      route.Blocked(blocked) => blocked.message()
-    }
-
-    return complain(exit_refused, message)
-  }
-
-  folder = options.out.path()
-  endangered = prepare_folder(folder, options) catch e {
-    return complain(exit_not_saved, "can't save the results: {e}")
-  }
-
-  if endangered is some(input) {
-    return complain(exit_refused, "the results would replace {input}")
-  }
-
-  limits = Limits { tolerance: options.tolerance, max_steps: options.max_steps }
-  drape = solver.solve(start, limits)
-  save(folder, drape, options.has_places(), options.decimals) catch e {
-    return complain(exit_not_saved, "can't save the results: {e}")
-  }
-
+  start = read_and_hang(options)
+  prepare_folder(options)
+  drape = solver.solve(start, Limits { tolerance: options.tolerance, max_steps: options.max_steps })
+  save(drape, options)
   Console.print(report.summary(drape, options.has_places()).trim_end())
   if drape.ending is :settled { exit_settled } else { exit_not_settled }
 }
@@ -232,6 +231,11 @@ fn has_second_places() -> Bool {
   arguments = Env.args()
   options_end = arguments.find_where(word => word == "--") else arguments.size
   arguments[..options_end].count(word => word.cut('=').0 == "--places") > 1
+}
+
+fn complain(exit_code: u8, message: Str) -> u8 {
+  io.print_error("drape: {message}")
+  exit_code
 }
 
 fn main() -> u8 {
@@ -252,5 +256,10 @@ fn main() -> u8 {
     return cli.report(cli.invalid("drape", "--places was given twice"))
   }
 
-  run(options)
+  run(options) catch e {
+    match e {
+      Refusal(refusal) => complain(exit_refused, refusal.message)
+      io.Error(error) => complain(exit_not_saved, "can't save the results: {error}")
+    }
+  }
 }

@@ -11,6 +11,8 @@ pub table Mistake | message: Str {
 
 pub data BadLine { number: Int, mistake: Mistake }
 
+pub fn BadLine.message(self) -> Text { "line {@number} of the mesh: {@mistake.message}" }
+
 // Modeling programs write these for textures, shading and grouping, which don't affect the drape.
 const ignored_keywords: List<Text> = ["vt", "vn", "vp", "o", "g", "s", "mtllib", "usemtl"]
 

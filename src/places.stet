@@ -8,7 +8,7 @@ pub type Mistake =
   | unknown_point(point_count: Size)
   | repeated(point: Size)
 
-pub fn Mistake.message(self) -> Text {
+fn Mistake.message(self) -> Text {
   match self {
     :wrong_header => "the header has to be `point,x,y,z`"
     :malformed => "a row needs a point and three finite numbers, as in `1,0.1,0,2`"
@@ -18,6 +18,8 @@ pub fn Mistake.message(self) -> Text {
 }
 
 pub data BadRow { line: Size, mistake: Mistake }
+
+pub fn BadRow.message(self, file: Str) -> Text { "line {@line} of {file}: {@mistake.message()}" }
 
 fn parse_coordinate(cell: Str) -> F64 { cell.to_float() else fail Mistake.malformed }
 
