@@ -30,20 +30,34 @@ fn headline(drape: Drape) -> Text {
   "{verdict(drape.ending)} after {drape.descent.steps().with_noun("step", "steps")}: {reason}"
 }
 
-// Rounds to four significant digits.
-fn brief(value: F64) -> Text {
-  if value == 0.0 or not value.is_finite() { return "{value}" }
-  exponent = value.abs().log10().floor().to_int() else panic("it's finite and not zero")
+// Returns the power of ten of a number's first digit.
+fn exponent_of(value: F64) -> Int {
+  value.abs().log10().floor().to_int() else panic("it's finite and not zero")
+}
+
+// Rounds to three places after the digit that has this power of ten.
+fn with_exponent(value: F64, exponent: Int) -> Text {
   if -5 <= exponent <= 3 { return value.to_fixed(3 - exponent) }
   "{(value / 10.0.pow(F64(exponent))).to_fixed(3)}e{exponent}"
 }
 
+// Rounds to four significant digits, which become five if they carry, as in 10.000.
+fn brief(value: F64) -> Text {
+  if value == 0.0 or not value.is_finite() { return "{value}" }
+  with_exponent(value, exponent_of(value))
+}
+
+// Has four digits even if they carry, since a stretch of 10% may be computed as 9.999….
+fn four_digits(value: F64) -> Text {
+  exponent = exponent_of(value)
+  text = with_exponent(value, exponent)
+  has_carried = text.replace(".", "").contains("10000")
+  if has_carried { with_exponent(value, exponent + 1) } else { text }
+}
+
 fn greatest_stretch(drape: Drape) -> Text {
   (most, triangle) = strain.greatest(drape.descent.cloth, drape.descent.shape) else return "none"
-
-  // A stretch of 10% may be computed as 9.999…, which `brief` by itself would give a fifth digit.
-  percent = brief(100.0 * most).to_float() else panic("the energy is finite, so the strain is")
-  "{brief(percent)}% in triangle {triangle + 1}"
+  "{four_digits(100.0 * most)}% in triangle {triangle + 1}"
 }
 
 pub fn summary(drape: Drape, has_places: Bool) -> Text {
@@ -89,7 +103,7 @@ fn draped_mesh(drape: Drape) -> Mesh {
   Mesh { ..cloth.mesh, points }
 }
 
-fn rounded_mesh(drape: Drape, decimals: Decimals) -> Text {
+fn rounded_text(drape: Drape, decimals: Decimals) -> Text {
   // Just the points that `choose` has passed are rounded.
   spec draped = draped_mesh(drape)
   claim result
@@ -103,12 +117,12 @@ pub fn shape(drape: Drape, decimals: Decimals?) -> Text {
   claim result.starts_with("# settled") == (drape.ending is :settled)
   claim match decimals {
     none => result.ends_with(obj.format(draped_mesh(drape)))
-    some(count) => result.ends_with(rounded_mesh(drape, count))
+    some(count) => result.ends_with(rounded_text(drape, count))
   }
 
   body = match decimals {
     none => obj.format(draped_mesh(drape))
-    some(count) => rounded_mesh(drape, count)
+    some(count) => rounded_text(drape, count)
   }
 
   "# {headline(drape)}\n" + body
@@ -140,3 +154,9 @@ pub fn history(drape: Drape) -> Text {
 
 expect brief(0.0) == "0" and brief(-0.0123456) == "-0.01235" and brief(1234.4) == "1234"
 expect brief(1.23456e-9) == "1.235e-9" and brief(2e20) == "2.000e20"
+
+expect brief(9.9996) == "10.000"
+  and four_digits(9.9996) == "10.00"
+  and four_digits(9.9994) == "9.999"
+
+expect four_digits(9999.6) == "1.000e4" and four_digits(9.9996e-6) == "0.00001000"
