@@ -1,15 +1,10 @@
 import math
 import extra/space
-import ./geometry { Shape }
 import ./mesh { Mesh }
 import ./solver { Limits }
 import ./swatches {
-  Layout, area, beside, grid, length_along, moved, noise, placed, placed_from, rectangle,
+  Layout, area, beside, grid, length_along, moved, noise, placed, placed_from, positions, rectangle,
   uneven_grid,
-}
-
-fn positions(flat: Mesh, shape: Shape) -> Mesh {
-  Mesh { ..flat, points: List.filled_by(shape.size, at => flat.points[at] + shape[at]) }
 }
 
 // Returns where the cloth is carried to, before it's bent.

@@ -19,10 +19,8 @@ fn expect_refusal(arguments: Str, message: Str) {
 
 fn saved(output: Output) -> Text? { read_file("o/{output.file}") }
 
-// The numbers in a saved table, without its heading.
-fn table_of(output: Output) -> List<List<F64>> {
-  text = saved(output) else panic("it wasn't saved")
-  text.lines()[1..].map(line => line.split(',').map(cell => cell.to_float() else panic("{cell}")))
+fn saved_table(output: Output) -> List<List<F64>> {
+  swatches.table_of(saved(output) else panic("it wasn't saved"))
 }
 
 test "saves the shape, the pulls and the history of a run that settles" with scenarios {
@@ -38,12 +36,12 @@ test "saves the shape, the pulls and the history of a run that settles" with sce
     expect points[..3] == obj.parse(square).points[..3]
     expect -0.0708 < points[3].z < -0.06
 
-    pulls = table_of(:pulls)
+    pulls = saved_table(:pulls)
     expect pulls.map(row => row[0]) == [1.0, 2.0, 3.0]
     expect pulls.sum(row => row[3]).is_near(-0.01 * 0.15 * 9.80665, 1e-6)
 
     // The free point carries a sixth of the weight.
-    history = table_of(:history)
+    history = saved_table(:history)
     expect history[0] == [0.0, 0.0, 0.0, 0.0, 0.0]
     for step in 1..history.size { expect history[step][1] <= history[step - 1][1] }
     expect history[history.size - 1][2].is_near(points[3].z * 0.01 * 0.15 * 9.80665 / 6.0, 1e-12)
@@ -98,7 +96,7 @@ test "a band that's pinned at both ends sags and pulls as it should" with scenar
 
     pins = flat.points.filter(p => p.x == 0.0 or p.x == 0.5)
     var pull = 0.0
-    for at, row in table_of(:pulls) {
+    for at, row in saved_table(:pulls) {
       if pins[at].x == 0.0 { pull += row[1] }
     }
 
@@ -161,7 +159,7 @@ test "the pins are just the points that are named, however they're listed" (ment
 
   with_mesh(obj.format(swatches.grid(3, 3)), () => {
     expect run_command("in.obj {list} {cotton} --max-steps 1 --out o").stderr == ""
-    expect table_of(:pulls).map(row => row[0]) == named.keys().sorted().map(point => F64(point))
+    expect saved_table(:pulls).map(row => row[0]) == named.keys().sorted().map(point => F64(point))
   })
 }
 
@@ -171,7 +169,7 @@ test "the pulls add up to the weight, however loose the tolerance" with scenario
     expect run.exit_code == 0
     expect run.stdout.contains("cloth: 1.471 N\ndownward pull on the pins: 1.471 N\n")
 
-    (pulls, weight) = (table_of(:pulls), 0.15 * 9.80665)
+    (pulls, weight) = (saved_table(:pulls), 0.15 * 9.80665)
     sideways = pulls.sum(row => row[1]).hypot(pulls.sum(row => row[2]))
     expect sideways.hypot(pulls.sum(row => row[3]) + weight) <= 1e-4 * weight
   })
@@ -297,7 +295,7 @@ test "gives the strength of a pull that's very large or very small" with scenari
   weight = each("1e200", "1e-200")
   with_mesh(square, () => {
     expect run_command(usual.replace("1-3", "1-4").replace("150", weight)).exit_code == 0
-    expect table_of(:pulls).all(row => row[4] > 0.0 and row[4] == -row[3])
+    expect saved_table(:pulls).all(row => row[4] > 0.0 and row[4] == -row[3])
   })
 }
 
@@ -334,7 +332,7 @@ fn saved_shape() -> Mesh { obj.parse(saved(:shape) else panic("it wasn't saved")
 fn hang_sample(places_file: [u8]) -> Mesh {
   write_file("places.csv", places_file)
   expect run_command(with_places).exit_code == 0
-  (hung, history) = (saved_shape(), table_of(:history))
+  (hung, history) = (saved_shape(), saved_table(:history))
   for pin, place in places.parse(places_file, hung.points.size) { expect hung.points[pin] == place }
   for step in 1..history.size { expect history[step][1] <= history[step - 1][1] }
   hung
@@ -354,7 +352,7 @@ test "a band whose ends are placed hangs as a catenary does" with scenarios {
   with_mesh(band.utf8_lossy(), () => {
     points = hang_sample(ends).points
     expect ((points.map(point => height - point.z).max() else 0.0) / sag).is_near(1.0, 0.05)
-    near_end = table_of(:pulls).filter(row => points[(row[0].to_int() else 0) - 1].x == 0.0)
+    near_end = saved_table(:pulls).filter(row => points[(row[0].to_int() else 0) - 1].x == 0.0)
     expect (near_end.sum(row => row[1]) / inward_pull).is_near(1.0, 0.05)
   })
 }
@@ -402,7 +400,7 @@ test "a panel whose places fit its pattern hangs flat" with scenarios {
     write_places("1,{error},0,2\n13,{0.6 - error},0,2\n" + middle.join("\n"))
     run = run_command(with_places)
     expect run.exit_code == 0 and stretch_in(run.stdout) < most_stretch
-    expect table_of(:pulls).all(row => row[4] < most_pull)
+    expect saved_table(:pulls).all(row => row[4] < most_pull)
     if error == 0.0 {
       expect saved_shape().points.all(point => point.y.abs() < 0.01)
     }
@@ -417,7 +415,7 @@ test "a panel that's held flat by one hook above a row of pins isn't snarled" wi
     write_places("5,{4.0 * spacing},0,2\n" + row.join("\n"))
     run = run_command(with_places)
     expect run.exit_code == 0 and stretch_in(run.stdout) < 1.0
-    expect table_of(:pulls).all(pull => pull[4] < 1.0)
+    expect saved_table(:pulls).all(pull => pull[4] < 1.0)
   })
 }
 
@@ -436,7 +434,7 @@ test "places that are too far apart stretch the cloth, and the summary says so" 
 
       """
     expect (saved(:shape) else "").contains("\nv 0 0 0.1\nv 0.21 0 0.1\nv 0 0.1 0.1\n")
-    pulls = table_of(:pulls)
+    pulls = saved_table(:pulls)
     expect (pulls[0][1] + pulls[2][1]).is_near(5.0, 1e-9)
   })
 }
@@ -477,7 +475,7 @@ test "two triangles that are held at a right angle have the energy of that fold"
         """,
     }
 
-    expect table_of(:history)[0][4].is_near(0.0002, 1e-15)
+    expect saved_table(:history)[0][4].is_near(0.0002, 1e-15)
   })
 }
 
@@ -491,10 +489,10 @@ test "each pin is saved exactly at its place, settled or not" (seed: u16) with s
     write_places(rows.join("\n"))
     expect run_command("{with_places} --max-steps {max_steps}").exit_code == exit_code
     expect saved_shape().points[..4] == hooks
-    expect table_of(:pulls).map(row => row[0]) == [1.0, 2.0, 3.0, 4.0]
+    expect saved_table(:pulls).map(row => row[0]) == [1.0, 2.0, 3.0, 4.0]
 
     // By step 0, the cloth has been lowered by about 0.7 m.
-    history = table_of(:history)
+    history = saved_table(:history)
     expect (history[0][2] / (0.04 * 0.15 * 9.80665)).is_near(-0.7, 0.1)
     for step in 1..history.size { expect history[step][1] <= history[step - 1][1] }
     if exit_code == 1 { expect history.size == max_steps + 1 }
@@ -555,7 +553,7 @@ test "no pin that's named is dropped, whichever options name it" (namings: List<
     if run.exit_code == 2 {
       expect files > 1 and run.stderr.contains("--places") and all_saved().all(file => file is none)
     } else {
-      expect table_of(:pulls).map(row => row[0]) == named
+      expect saved_table(:pulls).map(row => row[0]) == named
     }
   })
 }
@@ -694,7 +692,7 @@ test "--decimals rounds a settled band, and changes nothing else" with scenarios
   with_mesh(obj.format(band), () => {
     write_file("places.csv", slack_band_ends)
     lines = run_rounded("in.obj {pinning} {cotton} --out o", decimals)
-    expect lines[0] == "# settled after {table_of(:history).size - 1} steps: the forces balance"
+    expect lines[0] == "# settled after {saved_table(:history).size - 1} steps: the forces balance"
     expect ((saved_shape().points.map(point => point.z).min() else 0.0) / lowest).is_near(1.0, 0.01)
     expect lines.all(line => line.words().all(word => (word.cut('.').1 else "").size <= decimals))
   })

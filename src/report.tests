@@ -1,17 +1,13 @@
 import ./geometry { Vector, vector }
 import ./hanging { hang }
 import ./solver { Limits }
-import ./swatches { cotton, grid, jelly, moved, pinned, placed, tilted, uneven_grid }
+import ./swatches { cotton, grid, jelly, moved, pinned, placed, table_of, tilted, uneven_grid }
 import ./cloth { Fabric }
 
 // It's cut short, and has no symmetry, so no two of its figures are alike.
 fn lopsided() -> Drape {
   cloth = pinned(tilted(uneven_grid(2, 2, 1), 20.0), "1,2,4", jelly)
   solver.solve(hang(cloth), Limits { tolerance: 1e-3, max_steps: 2 })
-}
-
-fn rows(table: Str) -> List<List<F64>> {
-  table.lines()[1..].map(line => line.split(',').map(cell => cell.to_float() else panic("{cell}")))
 }
 
 test "the summary gives the figures of the last accepted step" {
@@ -33,7 +29,7 @@ test "each pull is under its heading" {
   drape = lopsided()
   forces = drape.descent.cloth.forces(drape.descent.shape)
   expect pulls(drape).starts_with("point,pull_x_N,pull_y_N,pull_z_N,pull_N\n")
-  table = rows(pulls(drape))
+  table = table_of(pulls(drape))
   expect table.size == 3
   for at, pin in [0, 1, 3] {
     expect table[at][..4] == [F64(pin + 1), forces[pin].x, forces[pin].y, forces[pin].z]
@@ -44,7 +40,7 @@ test "each pull is under its heading" {
 test "each part of the energy is under its heading" {
   drape = lopsided()
   expect history(drape).starts_with("step,total_J,gravity_J,stretch_J,bending_J\n")
-  table = rows(history(drape))
+  table = table_of(history(drape))
   expect table.size == 3
   for step, energy in drape.descent.history {
     expect table[step] == [F64(step), energy.total, energy.gravity, energy.stretch, energy.bending]

@@ -1,14 +1,10 @@
 import ./mesh { Mesh }
 import ./route { Route }
-import ./swatches { grid, moved, noise, pinned, tilted, uneven_grid }
-
-fn positions_in(descent: Descent) -> List<Vector> {
-  List.filled_by(descent.shape.size, at => descent.cloth.mesh.points[at] + descent.shape[at])
-}
+import ./swatches { grid, moved, noise, pinned, positions, tilted, uneven_grid }
 
 // Lists the points that keep their digits, counting from 1.
 fn kept(descent: Descent, decimals: Decimals) -> List<Int> {
-  is_rounded = choose(descent, positions_in(descent), decimals)
+  is_rounded = choose(descent, positions(descent.cloth.mesh, descent.shape).points, decimals)
   List.filled_by(is_rounded.size, at => at + 1).filter(point => not is_rounded[point - 1])
 }
 

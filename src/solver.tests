@@ -3,8 +3,9 @@ import ./geometry { vector }
 import ./hanging { hang }
 import ./mesh { Mesh }
 import ./swatches {
-  Aspect, Diagonals, Figures, Layout, beside, bias, cotton, grid, moved, oblongs, pinned,
-  points_where, rectangle, tilted, uneven_grid,
+  Aspect, Diagonals, Figures, Layout, bending_length_of, beside, bias, cotton, equilateral,
+  equilateral_height, grid, load_of, moved, oblongs, pinned, points_where, positions, rectangle,
+  staggered, tilted, uneven_grid,
 }
 
 const usual = Limits { tolerance: 1e-4, max_steps: 2000 }
@@ -16,16 +17,7 @@ fn settle(take cloth: Cloth) -> Drape {
 }
 
 // A strip that's two squares wide. Its diagonals mirror each other, so it has no reason to twist.
-fn strip(squares: Size, cell: F64) -> Mesh {
-  var mesh = grid(squares, 2, cell)
-  for square in 0..squares {
-    (low, high) = (square, square + squares + 1)
-    mesh.triangles[2 * square] = [low, low + 1, high + 1]
-    mesh.triangles[2 * square + 1] = [low, high + 1, high]
-  }
-
-  mesh
-}
+fn strip(squares: Size, cell: F64) -> Mesh { oblongs(squares, 2, cell, cell, :by_row) }
 
 // Pins a strip's first squares, and returns how far its tip then moves.
 fn tip_motion(mesh: Mesh, fabric: Fabric) -> Vector {
@@ -34,32 +26,43 @@ fn tip_motion(mesh: Mesh, fabric: Fabric) -> Vector {
   settle(pinned(mesh, clamp, fabric)).descent.shape[2 * row - 1]
 }
 
+// Returns the angle in degrees from the edge of the pins down to a level strip's tip.
+fn droop(tip_offset: Vector, overhang: F64) -> F64 {
+  (-tip_offset.z).atan2(overhang + tip_offset.x).to_degrees()
+}
+
+// Returns how much a hanging rod of this length is stretched by its own weight.
+fn rod_extension(fabric: Fabric, length: F64) -> F64 {
+  load_of(fabric) * length * length / (2.0 * fabric.stretch)
+}
+
+fn mean(values: [F64]) -> F64 { values.sum() / F64(values.size) }
+
 test "a stiff strip sags as far as a beam does" {
   card = Fabric { ..cotton, bending: 0.01 }
-  beam = card.density * 9.80665 * 0.1.powi(4) / (8.0 * card.bending)
+  beam = load_of(card) * 0.1.powi(4) / (8.0 * card.bending)
   mesh = each(strip(101, 0.001), grid(101, 2, 0.001))
   expect (-tip_motion(mesh, card).z / beam).is_near(1.0, 0.03)
 }
 
 // In Peirce's cantilever test, a strip that overhangs by twice its bending length droops by 43°.
 test "a limp strip droops as it does in the standard test of bending" {
-  bending_length = (cotton.bending / (cotton.density * 9.80665)).cbrt()
+  bending_length = bending_length_of(cotton)
   tip = tip_motion(strip(61, bending_length / 30.0), cotton)
-  expect (-tip.z).atan2(2.0 * bending_length + tip.x).to_degrees().is_near(43.0, 1.0)
+  expect droop(tip, 2.0 * bending_length).is_near(43.0, 1.0)
 }
-
-fn mean(values: [F64]) -> F64 { values.sum() / F64(values.size) }
 
 // Triangles that don't line up with the bend have to give way a little, or they'd stiffen it.
 test "a limp strip droops as far if its triangles are equilateral or uneven" {
-  cell = (cotton.bending / (cotton.density * 9.80665)).cbrt() / 10.0
-  equilateral =
-    moved(rectangle(22, 6, cell, :edges_along), p => vector(p.x, p.y * 0.75.sqrt(), 0.0))
-  mesh = each(equilateral, rectangle(22, 6, cell, :uneven(0)), rectangle(22, 6, cell, :uneven(2)))
+  cell = bending_length_of(cotton) / 10.0
+  mesh = each(
+    equilateral(22, 6, cell),
+    rectangle(22, 6, cell, :uneven(0)),
+    rectangle(22, 6, cell, :uneven(2)),
+  )
   shape = settle(pinned(mesh, points_where(mesh, p => p.x < 2.4 * cell))).descent.shape
   corner = mesh.points.find_where(p => p.x > 21.9 * cell) else panic("the strip has an end")
-  droop = (-shape[corner].z).atan2(20.0 * cell + shape[corner].x).to_degrees()
-  expect droop.is_near(43.0, 2.0)
+  expect droop(shape[corner], 20.0 * cell).is_near(43.0, 2.0)
 }
 
 // Pins a level strip as far as `edge`, and checks the angle from there to each point of its tip.
@@ -69,9 +72,7 @@ fn expect_standard_droop(mesh: Mesh, edge: F64) {
   tip = mesh.points.map(p => p.x).max() else panic("the strip has points")
   expect (tip - edge).is_near(0.038, 1e-9)
   for point, place in mesh.points {
-    if place.x > tip - 1e-9 {
-      expect 40.0 <= (-shape[point].z).atan2(0.038 + shape[point].x).to_degrees() <= 46.0
-    }
+    if place.x > tip - 1e-9 { expect 40.0 <= droop(shape[point], 0.038) <= 46.0 }
   }
 }
 
@@ -80,7 +81,7 @@ test "a strip droops as far on the bias, in halved oblongs, or in equilateral tr
   in_millimeters = each(
     bias(40, 26, (_, _) => true),
     moved(grid(40, 5, 1.0), p => vector(p.x, 5.0 * p.y, 0.0)),
-    moved(rectangle(40, 8, 1.0, :edges_along), p => vector(p.x, p.y * 0.75.sqrt(), 0.0)),
+    equilateral(40, 8, 1.0),
   )
 
   expect_standard_droop(moved(in_millimeters, p => p * 0.001), edge: 0.002)
@@ -106,10 +107,11 @@ test "any regular strip droops as far, whichever way its mesh runs" (cut: Cut, p
       unit = bias(2 * columns, 8, (x, y) => diagonals.flips((x + y) / 2, (x - y + 8) / 2))
       moved(unit, p => p * (cell / 2.0))
     }
-    :equilateral_along =>
-      moved(rectangle(columns, 4, cell, :edges_along), p => vector(p.x, p.y * 0.75.sqrt(), 0.0))
-    :equilateral_across =>
-      moved(rectangle(columns, 4, cell, :edges_across), p => vector(p.x, p.y / 0.75.sqrt(), 0.0))
+    :equilateral_along => equilateral(columns, 4, cell)
+    :equilateral_across => moved(
+      rectangle(columns, 4, cell, :edges_across),
+      p => vector(p.x, p.y / equilateral_height, 0.0),
+    )
   }
 
   expect_standard_droop(mesh, edge: 2.0 * cell)
@@ -117,7 +119,7 @@ test "any regular strip droops as far, whichever way its mesh runs" (cut: Cut, p
 
 test "a hanging strip lengthens as a rod does" {
   hanging = moved(grid(51, 2, 0.01), p => vector(0.0, p.y, -p.x))
-  rod = cotton.density * 9.80665 * 0.5 * 0.5 / (2.0 * cotton.stretch)
+  rod = rod_extension(cotton, 0.5)
   expect (-tip_motion(hanging, cotton).z / rod).is_near(1.0, 0.03)
 }
 
@@ -127,7 +129,7 @@ type Cells = Int where 12 <= it <= 50
 // Returns the sag of an elastic catenary whose ends are level and as far apart as it was long, and
 // the inward pull on each meter of its ends.
 fn catenary(fabric: Fabric, length: F64) -> (F64, F64) {
-  load = fabric.density * 9.80665
+  load = load_of(fabric)
   var low = 0.0, high = fabric.stretch
   for _ in 0..100 {
     pull = (low + high) / 2.0
@@ -169,46 +171,29 @@ test "any hanging strip lengthens as a rod does" (cells: Cells, layout: Layout, 
 
   // It hangs from the second row of pins, which needn't be straight.
   length = 0.5 + mean(mesh.points.map(p => p.z).filter(z => -1.6 * cell < z < 0.0))
-  rod = fabric.density * 9.80665 * length * length / (2.0 * fabric.stretch)
+  rod = rod_extension(fabric, length)
   expect (mean(drops) / rod).is_near(1.0, 0.1)
 }
 
 // A strip of equilateral triangles that hangs from its first points, with no edge that's upright.
 fn lattice(columns: Size, rows: Size, edge: F64) -> Mesh {
-  var mesh = moved(grid(columns, rows, edge), p => vector(p.x, 0.0, -p.y * 0.75.sqrt()))
-  for row in 1..=rows by 2 {
-    for column in 0..=columns {
-      near = row * (columns + 1) + column
-      mesh.points[near].x += edge / 2.0
-      if row < rows and column < columns {
-        (square, far) = (row * columns + column, near + columns + 1)
-        mesh.triangles[2 * square] = [near, near + 1, far + 1]
-        mesh.triangles[2 * square + 1] = [near, far + 1, far]
-      }
-    }
-  }
-
-  mesh
+  unit = staggered(columns, rows, has_straight_sides: false)
+  moved(unit, p => vector(p.x, 0.0, -p.y * equilateral_height) * edge)
 }
 
 // Cotton's triangles only give way if they're over 1.57 mm long.
 test "a strip with no upright edges lengthens as a rod does, whether or not they give way" {
   edge = each(0.0015, 0.02)
   mesh = lattice(30, 31, edge)
-  length = 30.0 * edge * 0.75.sqrt()
-  rod = cotton.density * 9.80665 * length * length / (2.0 * cotton.stretch)
+  length = 30.0 * edge * equilateral_height
+  rod = rod_extension(cotton, length)
   hem = settle(pinned(mesh, "1-62")).descent.shape[31 * 31 + 15]
   expect (-hem.z / rod).is_near(1.0, 0.05)
 }
 
 test "a strip that leans curls right over" {
   mesh = tilted(grid(1, 20, 0.01), 80.0)
-  drape = settle(pinned(mesh, "1-4"))
-  hung = Mesh {
-    ..mesh,
-    points: List.filled_by(42, at => mesh.points[at] + drape.descent.shape[at]),
-  }
-
+  hung = positions(mesh, settle(pinned(mesh, "1-4")).descent.shape)
   expect hung.points[41].z < -0.1
   expect hung.area_vector(39).dot(mesh.area_vector(39)) < 0.0
 }
@@ -234,7 +219,7 @@ type Skirt = Int where 0 <= it <= 3
 fn Panel.drops(self, degrees: F64) -> List<F64> {
   // A shorter one would lose over 5% of its length to the arch that any cloth makes at its pins.
   (fabric, edge) = (@figures.fabric(), F64(@edge) / 1000.0)
-  bending_length = (fabric.bending / (fabric.density * 9.80665)).cbrt()
+  bending_length = bending_length_of(fabric)
   free_rows = max((12.0 * bending_length / edge).ceil().to_int() else panic("it's finite"), 16)
 
   flat = oblongs(@columns, @skirt + 1 + free_rows, edge, edge, @diagonals)
@@ -268,7 +253,7 @@ test "any panel that falls over a band of pins hangs straight, however steeply i
 
 // A strip buckles under its own weight once it's taller than 1.99 times its bending length.
 test "a strip that stands exactly upright stays up only if it's short" {
-  bending_length = (cotton.bending / (cotton.density * 9.80665)).cbrt()
+  bending_length = bending_length_of(cotton)
   (height, least_drop, most_drop) = each((1.9, 0.0, 1e-4), (2.1, 0.05, 0.5), (8.0, 1.5, 2.0))
   upright = moved(strip(41, height * bending_length / 40.0), p => vector(0.0, p.y, p.x))
   expect least_drop < -tip_motion(upright, cotton).z / (height * bending_length) < most_drop

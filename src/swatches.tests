@@ -1,7 +1,7 @@
-// Meshes and cloths for the tests.
+// Meshes and cloths for the tests, and ways to measure them.
 import random
 import ./cloth { Cloth, Fabric }
-import ./geometry { Vector, vector }
+import ./geometry { Shape, Vector, vector }
 import ./mesh { Mesh }
 import ./pattern
 import ./pins { Pinning }
@@ -61,6 +61,11 @@ pub fn Figures.fabric(self) -> Fabric {
   Fabric { density: F64(@weight) / 1e3, stretch: F64(@stretch), bending: F64(@bending) / 1e6 }
 }
 
+// In N/m^2. This and the bending length are worked out apart from the program, which they check.
+pub fn load_of(fabric: Fabric) -> F64 { fabric.density * 9.80665 }
+
+pub fn bending_length_of(fabric: Fabric) -> F64 { (fabric.bending / load_of(fabric)).cbrt() }
+
 pub fn pinned(mesh: Mesh, list: Str, fabric: Fabric = cotton) -> Cloth {
   Cloth(pattern.check(mesh), Pinning(mesh, pins.parse([list], mesh.points.size)), fabric)
 }
@@ -77,6 +82,16 @@ pub fn placed_from(mesh: Mesh, hooks: [Vector?]) -> Cloth {
 
 pub fn placed(mesh: Mesh, place_of: fn(Vector) -> Vector?) -> Cloth {
   placed_from(mesh, mesh.points.map(place_of))
+}
+
+// Returns the mesh with each point where a shape puts it.
+pub fn positions(flat: Mesh, shape: Shape) -> Mesh {
+  Mesh { ..flat, points: List.filled_by(shape.size, at => flat.points[at] + shape[at]) }
+}
+
+// The numbers in a CSV file, without its heading.
+pub fn table_of(text: Str) -> List<List<F64>> {
+  text.lines()[1..].map(line => line.split(',').map(cell => cell.to_float() else panic("{cell}")))
 }
 
 pub fn area(mesh: Mesh) -> F64 {
@@ -148,18 +163,17 @@ pub fn oblongs(columns: Size, rows: Size, length: F64, width: F64, diagonals: Di
   moved(mesh, p => vector(p.x * length, p.y * width, 0.0))
 }
 
-// A grid of unit squares whose every other row is slid along by half of one, apart from its ends.
-fn staggered(columns: Size, rows: Size) -> Mesh {
-  var mesh = grid(columns, rows, 1.0)
-  for row in 1..=rows by 2 {
-    for column in 0..columns {
-      if column > 0 { mesh.points[row * (columns + 1) + column].x += 0.5 }
-      if row < rows { flip_square(edit mesh, row * columns + column) }
-    }
-  }
-
-  mesh
+// A grid of unit squares whose every other row is slid along by half of one. For straight sides,
+// the ends of those rows stay where they are.
+pub fn staggered(columns: Size, rows: Size, has_straight_sides: Bool = true) -> Mesh {
+  moved(oblongs(columns, rows, 1.0, 1.0, :by_row), p => {
+    stays = p.y % 2.0 == 0.0 or (has_straight_sides and (p.x == 0.0 or p.x == F64(columns)))
+    if stays { p } else { p + vector(0.5, 0.0, 0.0) }
+  })
 }
+
+// The height of an equilateral triangle whose sides are 1.
+pub const equilateral_height = 0.75.sqrt()
 
 // A grid of unit squares with random diagonals, whose points have strayed but kept to its sides.
 fn jumbled(columns: Size, rows: Size, seed: Int) -> Mesh {
@@ -190,6 +204,14 @@ pub fn rectangle(columns: Size, rows: Size, cell: F64, layout: Layout) -> Mesh {
   }
 
   moved(mesh, p => p * cell)
+}
+
+// A level rectangle of equilateral triangles that have edges along x.
+pub fn equilateral(columns: Size, rows: Size, edge: F64) -> Mesh {
+  moved(
+    rectangle(columns, rows, edge, :edges_along),
+    p => vector(p.x, p.y * equilateral_height, 0.0),
+  )
 }
 
 // A level rectangle of halved squares on the bias. It has every other point of a grid of unit
