@@ -1,25 +1,21 @@
 #!/usr/bin/env python3
 """Checks `--decimals` on README.md's examples against the runs without it, in exact arithmetic."""
 import math
-import os
 import re
-import shutil
-import subprocess
 from fractions import Fraction
 
-TOP = os.path.join(os.path.dirname(os.path.abspath(__file__)), "..")
-FABRIC = "--weight 150 --stretch 2000 --bending 10"
+from helpers import copy_examples, dot, face, read_by_point, read_mesh, run_example
+
 PLAIN_NUMBER = re.compile(r"0|-?[1-9]\d*|-?(0|[1-9]\d*)\.\d*[1-9]")
 
 
-def run(command):
+def run(name, options):
     """Returns the words of each point, and everything else that the run gave."""
-    ended = subprocess.run([os.environ["PROGRAM"], *command.split()], capture_output=True)
-    assert ended.returncode == 0, ended
-    lines = open("result/drape.obj").readlines()
-    reports = [open(f"result/{name}").read() for name in ("summary.txt", "pins.csv", "energy.csv")]
-    rest = [ended.stdout, ended.stderr, reports, [line for line in lines if line[0] != "v"]]
-    return [line.split()[1:] for line in lines if line[0] == "v"], rest
+    printed = run_example(name, options)
+    reports = [open(f"result/{file}").read() for file in ("summary.txt", "pins.csv", "energy.csv")]
+    other_lines = [line for line in open("result/drape.obj") if line[0] != "v"]
+    points, _ = read_mesh("result/drape.obj", coordinate=str)
+    return points, [printed, reports, other_lines]
 
 
 def rounded(value, decimals):
@@ -27,28 +23,14 @@ def rounded(value, decimals):
     return Fraction(units if value > 0 else -units, 10**decimals)
 
 
-def face(points, corners):
-    a, b, c = (points[corner] for corner in corners)
-    u, v = [b[k] - a[k] for k in range(3)], [c[k] - a[k] for k in range(3)]
-    return [(u[k - 2] * v[k - 1] - u[k - 1] * v[k - 2]) / 2 for k in range(3)]
-
-
-def dot(a, b):
-    return sum(x * y for x, y in zip(a, b))
-
-
 def check(name, pinning):
-    lines = [line.split() for line in open(f"examples/{name}.obj")]
-    flat = [[float(x) for x in line[1:]] for line in lines if line[0] == "v"]
-    triangles = [[int(n) - 1 for n in line[1:]] for line in lines if line[0] == "f"]
-
-    command = f"examples/{name}.obj {pinning} {FABRIC} --out result"
-    plain, plain_rest = run(command)
+    flat, triangles = read_mesh(f"examples/{name}.obj")
+    plain, plain_rest = run(name, pinning)
     computed = [[Fraction(float(word)) for word in words] for words in plain]
-    pins = {int(row.split(",")[0]) - 1 for row in open("result/pins.csv").readlines()[1:]}
+    pins = read_by_point("result/pins.csv")
 
     for decimals in (1, 2, 4, 12):
-        written, rest = run(f"{command} --decimals {decimals}")
+        written, rest = run(name, f"{pinning} --decimals {decimals}")
         assert rest == plain_rest and len(written) == len(plain)
         assert all(PLAIN_NUMBER.fullmatch(word) for words in written for word in words)
 
@@ -68,6 +50,6 @@ def check(name, pinning):
             assert facing > 1e-3 * math.hypot(*face(flat, corners)), f"{corners} is inverted"
 
 
-shutil.copytree(os.path.join(TOP, "examples"), "examples")
+copy_examples()
 check("tablecloth", "--pins 1-127")
 check("curtain", "--places examples/curtain.csv")
