@@ -3,16 +3,9 @@
 # It takes many minutes in an unoptimized build, so run it by hand from an empty folder, with a
 # release's path in PROGRAM.
 set -e
+. "$(dirname "$0")/../test/grid.sh"
 
-awk 'BEGIN {
-  for (row = 0; row <= 60; row++) for (column = 0; column <= 120; column++)
-    print "v", column / 100, row / 100, 0
-  for (row = 0; row < 60; row++) for (column = 0; column < 120; column++) {
-    low = row * 121 + column + 1
-    print "f", low, low + 1, low + 121
-    print "f", low + 1, low + 122, low + 121
-  }
-}' > skirt.obj
+grid level 120 60 100 > skirt.obj
 
 awk 'BEGIN {
   turn = atan2(0, -1) / 60

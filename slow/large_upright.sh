@@ -3,16 +3,9 @@
 # It takes many minutes in an unoptimized build, so run it by hand from an empty folder, with a
 # release's path in PROGRAM.
 set -e
+. "$(dirname "$0")/../test/grid.sh"
 
-awk 'BEGIN {
-  for (row = 0; row <= 96; row++) for (column = 0; column <= 48; column++)
-    print "v", column / 80, 0, row / 80
-  for (row = 0; row < 96; row++) for (column = 0; column < 48; column++) {
-    low = row * 49 + column + 1
-    print "f", low, low + 1, low + 49
-    print "f", low + 1, low + 50, low + 49
-  }
-}' > panel.obj
+grid upright 48 96 80 > panel.obj
 
 "$PROGRAM" panel.obj --pins 1-98 --weight 150 --stretch 2000 --bending 10 --out result > printed
 grep -q '^settled' printed

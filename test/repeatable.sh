@@ -1,6 +1,7 @@
 #!/bin/sh
 # The same input always gives the same files, however many cores share the work.
 set -e
+. "$(dirname "$0")/grid.sh"
 
 # Takes a name for the results, and then the mesh and its pins.
 drape_repeatedly() {
@@ -21,15 +22,7 @@ drape_repeatedly tablecloth "$examples/tablecloth.obj" --pins 1-127
 drape_repeatedly curtain "$examples/curtain.obj" --places "$examples/curtain.csv"
 
 # This strip stands exactly upright, so nothing in the input says which way it should fall.
-awk 'BEGIN {
-  for (row = 0; row <= 20; row++) for (column = 0; column <= 2; column++)
-    print "v", column / 100, 0, row / 100
-  for (row = 0; row < 20; row++) for (column = 0; column < 2; column++) {
-    low = row * 3 + column + 1
-    print "f", low, low + 1, low + 3
-    print "f", low + 1, low + 4, low + 3
-  }
-}' > upright.obj
+grid upright 2 20 100 > upright.obj
 
 drape_repeatedly upright upright.obj --pins 1-6
 awk '$1 == "v" && $4 < -0.1 { has_toppled = 1 } END { exit !has_toppled }' upright1/drape.obj
