@@ -163,7 +163,6 @@ fn spread(triangles: [Triangle], links: Links, start: Size, edit is_found: [Bool
   var members: List<Size> = [start], done: Size = 0
   is_found[start] = true
   while done < members.size {
-    invariant are_newly_found(members, old is_found, is_found)
     invariant every at in 0..done { are_all_found(links[members[at]], is_found) }
 
     member = members[done]

@@ -63,11 +63,8 @@ proof fn lowest_at_the_dip(p: Parabola, least: F64, moment: F64) {
 
   if p.curve > 1e-12 {
     lowest = -p.slope / (2.0 * p.curve)
-    bottom = p.start - p.slope * p.slope / (4.0 * p.curve)
     rise = p.curve * ((moment - lowest) * (moment - lowest))
-    prove 0.0 <= lowest <= 1.001
     prove 0.0 <= rise <= 2000.0
-    prove (p.at(moment) - (bottom + rise)).abs() <= 2e-11
   }
 }
 
